@@ -1,0 +1,3 @@
+# copywatch
+
+Shows the progress of a silent copy of a folder tree. SPEC.md describes it.

@@ -1,0 +1,42 @@
+// Surveys the source folder on the disk. It lists folders and never opens a file.
+import file_details
+import io
+import system
+import unix { FileInfo }
+import ./survey { Entry, Survey }
+
+// A subfolder that can't be read is logged, and marked in the survey.
+pub fn survey_folder(path: Path) -> Survey {
+  top = io.Folder.open_to_read(path)
+  top_entries = entries_of(top)
+  Survey.new(below => {
+    if below.is_empty() { return top_entries }
+    entries_of(top.subfolder(system.decode_file_name(below))) catch e {
+      Log.line("copywatch: left out of the survey: {e}")
+      return none
+    }
+  })
+}
+
+// `io.list` sorts its names, which would lose the order that many copies follow.
+fn entries_of(folder: io.Folder) -> List<Entry> {
+  listing = match FileInfo.read_folder(folder.handle) {
+    :ok(listed) => listed
+    :failed(reason) => fail folder.error("", reason)
+  }
+
+  var entries = List<Entry>()
+  for listed in take listing {
+    // It's none if the entry has been removed since the listing.
+    details = file_details.metadata_in(folder, listed.text()) else continue
+    kind: survey.Kind = match details.kind {
+      :folder => :folder
+      :file => :file(details.size)
+      else => :file(0)
+    }
+
+    entries.push(Entry { name: listed.name, inode: details.inode, kind })
+  }
+
+  entries
+}

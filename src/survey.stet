@@ -1,0 +1,120 @@
+// What the source folder held when the tool attached. Names are bytes, as Linux keeps them.
+
+// A file's position in `Survey.files`. The files below any one folder have consecutive ids.
+pub type FileId = Size
+
+// One name in a folder's listing. Anything that isn't a folder counts as a file.
+pub data Entry { name: List<u8>, inode: Int, kind: Kind }
+pub type Kind = file(size: Int) | folder
+
+// What a copy could sort an entry by. `listed_at` is its position in its folder's listing.
+pub data Label { name: List<u8>, inode: Int, listed_at: Size }
+
+// The folder's own files are `first_file..own_files_end`, and those of its subfolders follow, up to
+// `files_end`. Its own files and its subfolders are each sorted by name.
+pub data Folder {
+  label: Label,
+  first_file: FileId,
+  own_files_end: FileId,
+  files_end: FileId,
+  subfolders: List<Folder>,
+  unreadable_folders: Size,  // this one and those below it
+}
+
+pub type Survey {
+  pub readonly top: Folder,
+  pub readonly files: List<Label>,
+  pub readonly sizes: List<Int>,  // apart from `files`, since every estimate runs through them
+  pub readonly total_bytes: Int,
+}
+
+// Sparse files can add up to more than an Int holds.
+pub data TooManyBytes {}
+
+type Found { files: List<Label> = [], sizes: List<Int> = [], total_bytes: Int = 0 }
+
+// `list` is given a folder's path below the top, which is empty for the top itself. It returns the
+// entries in the system's order, or none if the folder can't be read.
+pub fn Survey.new(list: fn([u8]) -> List<Entry>?) -> Survey {
+  var found = Found {}
+  top = found.add_folder("", Label { name: [], inode: 0, listed_at: 0 }, list)
+  Found { files, sizes, total_bytes } = take found
+  Survey { top, files, sizes, total_bytes }
+}
+
+fn Found.add_folder(
+  edit self,
+  path: [u8],
+  take label: Label,
+  list: fn([u8]) -> List<Entry>?,
+) -> Folder {
+  listing = list(path)
+  var unreadable_folders = if listing is none { 1 } else { 0 }
+  var entries = List<(Label, Kind)>()
+  for listed_at, entry in listing else [] {
+    entries.push((Label { name: entry.name, inode: entry.inode, listed_at }, entry.kind))
+  }
+
+  entries.sort_by(entry => entry.0.name[..])
+
+  first_file = @files.size
+  var folder_labels = List<Label>()
+  for (entry, kind) in take entries {
+    match kind {
+      :folder => folder_labels.push(entry)
+      :file(size) => {
+        @total_bytes = @total_bytes.checked_add(size) else fail TooManyBytes {}
+        @files.push(entry)
+        @sizes.push(size)
+      }
+    }
+  }
+
+  own_files_end = @files.size
+  var subfolders = List<Folder>()
+  for entry in take folder_labels {
+    below = joined(path, entry.name)
+    subfolder = @add_folder(below, entry, list)
+    unreadable_folders += subfolder.unreadable_folders
+    subfolders.push(subfolder)
+  }
+
+  Folder {
+    label,
+    first_file,
+    own_files_end,
+    files_end: @files.size,
+    subfolders,
+    unreadable_folders,
+  }
+}
+
+fn joined(path: [u8], name: [u8]) -> List<u8> {
+  if path.is_empty() { copy name } else { concat([path, "/", name]) }
+}
+
+// Looks up a path below the top, such as a/b/c.
+pub fn Survey.find(self, path: [u8]) -> FileId? { @top.find(@files, path) }
+
+fn Folder.find(self, files: [Label], path: [u8]) -> FileId? {
+  (name, rest) = path.cut('/')
+  if rest is some(below) {
+    subfolder = try @subfolders.get(@subfolders.partition_point(each => each.label.name[..] < name))
+    return if subfolder.label.name == name { subfolder.find(files, below) } else { none }
+  }
+
+  own_files = files[@first_file..@own_files_end]
+  at = own_files.partition_point(each => each.name[..] < name)
+  if (try own_files.get(at)).name == name { @first_file + at } else { none }
+}
+
+pub fn Survey.path_of(self, file: FileId) -> List<u8> { @top.path_of(@files, file) }
+
+fn Folder.path_of(self, files: [Label], file: FileId) -> List<u8> {
+  subfolder = @subfolder_holding(file) else return files[file].name
+  concat([subfolder.label.name, "/", subfolder.path_of(files, file)])
+}
+
+pub fn Folder.subfolder_holding(self, file: FileId) -> read Folder? {
+  @subfolders.first_where(each => each.first_file <= file < each.files_end)
+}

@@ -1,0 +1,48 @@
+// Builds surveys for tests.
+import ./survey { Entry, FileId, Survey }
+
+// A folder lists its names in the order that the paths first mention them. Inode numbers run the
+// other way. A folder named "locked" can't be read.
+pub fn tree_with_sizes(files: [(Text, Int)]) -> Survey {
+  Survey.new(folder => {
+    if folder.ends_with("locked") { return none }
+    prefix: List<u8> = if folder.is_empty() { [] } else { concat([folder, "/"]) }
+    var entries = List<Entry>(), names = Set<List<u8>>()
+    for (path, size) in files {
+      (name, rest) = (path.bytes.strip_prefix(prefix) else continue).cut('/')
+      if name.is_empty() or names.has(name) { continue }
+      names.add(name)
+      kind: survey.Kind = if rest is none { :file(size) } else { :folder }
+      entries.push(Entry { name, inode: 1_000_000 - entries.size, kind })
+    }
+
+    entries
+  }) catch _ {
+    panic("the test's sizes are small")
+  }
+}
+
+// Takes paths with spaces between them. Each file has 100 bytes.
+pub fn tree_of(paths: Str) -> Survey {
+  tree_with_sizes(paths.words().map(path => (copy path, 100)))
+}
+
+pub fn id_of(tree: Survey, path: Str) -> FileId {
+  tree.find(path) else panic("the test names a file of its tree")
+}
+
+pub fn path_text(tree: Survey, file: FileId) -> Text { tree.path_of(file).utf8_lossy() }
+
+// Few names, so that generated paths share folders. Each way of sorting puts them differently.
+pub table Name | text: Str {
+  a            | "a"
+  dotted       | "a.c"
+  ab           | "ab"
+  upper        | "B"
+}
+
+pub type SmallPath = List<Name> where 1 <= it.size <= 3
+
+pub fn generated_tree(paths: [SmallPath]) -> Survey {
+  tree_of(paths.map(path => path.map(name => name.text).join("/")).join(" "))
+}
