@@ -1,0 +1,164 @@
+// The orders in which a copy might visit the surveyed files.
+import ./survey { FileId, Folder, Label, Survey }
+
+// How the entries of one folder are sorted.
+pub table Sorting | text: Str {
+  listing         | "as listed"
+  inode           | "by inode"
+  name            | "by name"
+  path            | "by path"
+  dictionary      | "alphabetically"
+}
+
+// When the walk enters a folder's subfolders.
+pub table Shape | text: Str {
+  depth_first   | "depth first"
+  files_first   | "files before folders"
+  folders_first | "folders before files"
+  by_level      | "level by level"
+}
+
+// `top` differs from `sorting` where a shell sorted the top level, as in `cp -a source/* target`.
+pub data Order { top: Sorting, sorting: Sorting, shape: Shape }
+
+pub Order is Shown {
+  fn text(self) -> Text {
+    top = if @top == @sorting { "" } else { "top level {@top.text}, then " }
+    "{top}{@sorting.text}, {@shape.text}"
+  }
+}
+
+pub fn known_orders() -> List<Order> {
+  var orders = List<Order>()
+  for shape in Shape.all {
+    for sorting in Sorting.all { orders.push(Order { top: sorting, sorting, shape }) }
+  }
+
+  for top in [Sorting.name, :dictionary] {
+    for sorting in [Sorting.listing, :inode] {
+      orders.push(Order { top, sorting, shape: :depth_first })
+    }
+  }
+
+  orders
+}
+
+// `ranks[file]` is the number of files that the order visits before that one.
+pub data Ranking { order: Order, ranks: List<u32> }
+
+pub fn rank_known_orders(tree: Survey) -> List<Ranking> {
+  orders = known_orders()
+  var rankings = List<Ranking>()
+
+  // Sorting is the slow part, so the orders that sort alike share it.
+  for sorting in Sorting.all {
+    subfolders = tree.top.subfolders.map(folder => sorted_folder(tree, folder, sorting))
+    for order in orders.filter(order => order.sorting == sorting) {
+      var walk = Walk { ranks: List.filled(tree.files.size, u32(0)) }
+      walk.visit(sorted_children(tree, tree.top, order.top), subfolders, order.shape)
+      rankings.push(Ranking { order, ranks: take walk.ranks })
+    }
+  }
+
+  rankings
+}
+
+// A folder holds its position among its parent's `subfolders`.
+type Child = file(FileId) | folder(Size)
+type SortedFolder { children: List<Child>, subfolders: List<SortedFolder> }
+
+fn sorted_folder(tree: Survey, folder: Folder, sorting: Sorting) -> SortedFolder {
+  SortedFolder {
+    children: sorted_children(tree, folder, sorting),
+    subfolders: folder.subfolders.map(subfolder => sorted_folder(tree, subfolder, sorting)),
+  }
+}
+
+fn sorted_children(tree: Survey, folder: Folder, sorting: Sorting) -> List<Child> {
+  var children = List<Child>()
+  for file in folder.first_file..folder.own_files_end { children.push(:file(file)) }
+  for at in 0..folder.subfolders.size { children.push(:folder(at)) }
+
+  children.sort_by(child => match child {
+    :file(file) => sort_key(tree.files[file], "", sorting)
+    :folder(at) => sort_key(folder.subfolders[at].label, "/", sorting)
+  })
+
+  children
+}
+
+// Ties, as between hard links, stay as they're listed.
+fn sort_key(label: Label, path_suffix: Str, sorting: Sorting) -> (Int, List<u8>, Int) {
+  match sorting {
+    :listing => (0, [], label.listed_at)
+    :inode => (label.inode, [], label.listed_at)
+    :name => (0, label.name, label.listed_at)
+    :path => (0, concat([label.name, path_suffix]), label.listed_at)
+    :dictionary => (0, dictionary_key(label.name), label.listed_at)
+  }
+}
+
+// Sorts ASCII names much as a locale such as en_US does: by their letters and digits, and then with
+// lower case first. No name has a zero byte, so that can end a part of the key.
+fn dictionary_key(name: [u8]) -> List<u8> {
+  kept = name.filter(byte => byte.is_letter() or byte.is_digit() or byte >= 0x80)
+  cases = kept.map(byte => if byte is 'A'..='Z' { u8(2) } else { u8(1) })
+  concat([kept.lower_ascii(), [0], cases, [0], name])
+}
+
+type Walk { ranks: List<u32>, visited: u32 = 0 }
+
+fn Walk.visit(edit self, children: [Child], subfolders: [SortedFolder], shape: Shape) {
+  match shape {
+    :depth_first => for child in children {
+      match child {
+        :file(file) => @rank(file)
+        :folder(at) => @visit(subfolders[at].children, subfolders[at].subfolders, shape)
+      }
+    }
+    :files_first => {
+      @rank_files(children)
+      @enter_folders(children, subfolders, shape)
+    }
+    :folders_first => {
+      @enter_folders(children, subfolders, shape)
+      @rank_files(children)
+    }
+    :by_level => {
+      var depth = 0
+      while @visited < @ranks.size {
+        @rank_level(children, subfolders, depth)
+        depth += 1
+      }
+    }
+  }
+}
+
+fn Walk.enter_folders(edit self, children: [Child], subfolders: [SortedFolder], shape: Shape) {
+  for child in children {
+    if child is :folder(at) {
+      @visit(subfolders[at].children, subfolders[at].subfolders, shape)
+    }
+  }
+}
+
+// Ranks the files that are exactly `depth` folders down.
+fn Walk.rank_level(edit self, children: [Child], subfolders: [SortedFolder], depth: Int) {
+  if depth == 0 { return @rank_files(children) }
+  for child in children {
+    if child is :folder(at) {
+      @rank_level(subfolders[at].children, subfolders[at].subfolders, depth - 1)
+    }
+  }
+}
+
+fn Walk.rank_files(edit self, children: [Child]) {
+  for child in children {
+    if child is :file(file) { @rank(file) }
+  }
+}
+
+fn Walk.rank(edit self, file: FileId) {
+  @ranks[file] = @visited
+  @visited += 1
+}

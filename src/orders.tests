@@ -1,0 +1,57 @@
+import ./trees { SmallPath, generated_tree, path_text, tree_of }
+
+fn visits(tree: Survey, order: Order) -> Text {
+  ranking =
+    rank_known_orders(tree).first_where(each => each.order == order) else panic("it's known")
+  files = List.filled_by(tree.files.size, file => file).sorted_by(file => ranking.ranks[file])
+  files.map(file => path_text(tree, file)).join(" ")
+}
+
+fn depth_first(paths: Str, sorting: Sorting) -> Text {
+  visits(tree_of(paths), Order { top: sorting, sorting, shape: :depth_first })
+}
+
+test depth_first {
+  "ab a/y a/x B a.c", :listing    => "ab a/y a/x B a.c"
+  "ab a/y a/x B a.c", :inode      => "a.c B a/x a/y ab"
+  "ab a/y a/x B a.c", :name       => "B a/x a/y a.c ab"
+  "ab a/y a/x B a.c", :path       => "B a.c a/x a/y ab"
+  "ab a/y a/x B a.c", :dictionary => "a/x a/y ab a.c B"
+  "", :name                       => ""
+}
+
+// The expected order is what `sort` printed under en_US.UTF-8.
+expect depth_first("a ab a-c a.a .b B b a_b a1 Ab _z f 10 9 a.txt a1.txt", :dictionary)
+  == "10 9 a a1 a1.txt a.a a_b ab Ab a-c a.txt .b b B f _z"
+
+fn by_name(shape: Shape) -> Text {
+  visits(tree_of("a b/a b/b/a b/c c d/a"), Order { top: :name, sorting: :name, shape })
+}
+
+test by_name {
+  :depth_first   => "a b/a b/b/a b/c c d/a"
+  :files_first   => "a c b/a b/c b/b/a d/a"
+  :folders_first => "b/b/a b/a b/c d/a a c"
+  :by_level      => "a c b/a b/c d/a b/b/a"
+}
+
+test "a shell sorts only the top level" {
+  order = Order { top: :name, sorting: :listing, shape: :depth_first }
+  expect visits(tree_of("b/y b/x a/y a/x"), order) == "a/y a/x b/y b/x"
+  expect "{order}" == "top level by name, then as listed, depth first"
+}
+
+test "every order visits each file once" (paths: List<SmallPath>) {
+  tree = generated_tree(paths)
+  rankings = rank_known_orders(tree)
+  expect rankings.size == 24
+  for ranking in rankings {
+    expect ranking.ranks.sorted() == List.filled_by(tree.files.size, rank => u32(rank))
+  }
+}
+
+test "the order by path is that of the sorted paths" (paths: List<SmallPath>) {
+  tree = generated_tree(paths)
+  sorted = List.filled_by(tree.files.size, file => path_text(tree, file)).sorted().join(" ")
+  expect visits(tree, Order { top: :path, sorting: :path, shape: :depth_first }) == sorted
+}
