@@ -1,0 +1,186 @@
+// Tests the walking orders against sightings, and says what the remaining ones agree on.
+import ./orders { Ranking }
+import ./survey { FileId }
+
+pub type Status = passed | current | pending | unknown
+
+// An order that fits every sighting so far. `reached` is the highest rank of a sighted file, or -1
+// before the first sighting.
+pub data Candidate { ranking: Ranking, reached: Int }
+
+pub type Inference { pub readonly remaining: List<Candidate>, pub readonly seen: List<Bool> }
+  claim every candidate in @remaining { is_up_to_date(candidate, @seen) }
+
+spec fn is_up_to_date(candidate: Candidate, seen: [Bool]) -> Bool {
+  ranks = candidate.ranking.ranks
+  ranks.size == seen.size
+    and (every file in 0..seen.size { not seen[file] or ranks[file] <= candidate.reached })
+    and (candidate.reached == -1
+      or any file in 0..seen.size { seen[file] and ranks[file] == candidate.reached })
+}
+
+// The order visits this file before one that has been seen.
+spec fn puts_behind(ranks: [u32], seen: [Bool], file: Int) -> Bool {
+  0 <= file < ranks.size
+    and any other in 0..min(seen.size, ranks.size) { seen[other] and ranks[file] < ranks[other] }
+}
+
+// The order visits this file after all that have been seen.
+spec fn puts_ahead(ranks: [u32], seen: [Bool], file: Int) -> Bool {
+  0 <= file < ranks.size and every other in 0..min(seen.size, ranks.size) {
+    not seen[other] or ranks[other] < ranks[file]
+  }
+}
+
+spec fn is_contradicted(ranks: [u32], seen: [Bool], sighted: [FileId]) -> Bool {
+  any file in sighted { puts_behind(ranks, seen, file) }
+}
+
+spec fn uncontradicted(candidates: [Candidate], seen: [Bool], sighted: [FileId]) -> [Candidate] {
+  candidates.filter(candidate => not is_contradicted(candidate.ranking.ranks, seen, sighted))
+}
+
+spec fn rankings_of(candidates: [Candidate]) -> [Ranking] {
+  candidates.map(candidate => candidate.ranking)
+}
+
+pub fn Inference.new(take rankings: List<Ranking>, file_count: Size) -> Inference {
+  require every ranking in rankings { ranking.ranks.size == file_count }
+  claim rankings_of(result.remaining) == old rankings
+  claim result.seen.size == file_count and not result.seen.has(true)
+
+  var remaining = List<Candidate>()
+  for ranking in take rankings { remaining.push(Candidate { ranking, reached: -1 }) }
+  Inference { remaining, seen: List.filled(file_count, false) }
+}
+
+// Takes the files that one sample found newly open. Nothing tells which of them was opened first,
+// so they can't contradict each other.
+pub fn Inference.sight(edit self, sighted: [FileId]) {
+  require every file in sighted { file < @seen.size }
+
+  // Exactly the contradicted orders are dropped, and none comes back.
+  claim rankings_of(@remaining) == rankings_of(uncontradicted(old @remaining, old @seen, sighted))
+  claim @seen.size == old @seen.size
+  claim every file in 0..@seen.size { @seen[file] == ((old @seen)[file] or sighted.has(file)) }
+
+  @drop_contradicted(sighted)
+  spec kept = rankings_of(@remaining)
+  for at, newest in sighted {
+    invariant rankings_of(@remaining) == kept and @seen.size == old @seen.size
+    invariant every file in 0..@seen.size {
+      @seen[file] == ((old @seen)[file] or sighted[..at].has(file))
+    }
+
+    @note(newest)
+  }
+}
+
+fn Inference.drop_contradicted(edit self, sighted: [FileId]) {
+  require every file in sighted { file < @seen.size }
+  claim @remaining == uncontradicted(old @remaining, @seen, sighted) and @seen == old @seen
+
+  candidates = replace(edit @remaining, [])
+  for at, candidate in take candidates {
+    invariant @remaining == uncontradicted((old @remaining)[..at], @seen, sighted)
+
+    if not sighted.any(file => candidate.has_passed(file)) { @remaining.push(candidate) }
+  }
+}
+
+fn Inference.note(edit self, file: FileId) {
+  require file < @seen.size
+  claim rankings_of(@remaining) == rankings_of(old @remaining)
+
+  @seen[file] = true
+  for edit candidate in @remaining {
+    candidate.reached = max(candidate.reached, Int(candidate.ranking.ranks[file]))
+  }
+}
+
+fn Candidate.has_passed(self, file: FileId) -> Bool { @ranking.ranks[file] < @reached }
+
+// The copy may be hours in, so nothing is known to be ahead of it until it has been sighted.
+fn Candidate.has_ahead(self, file: FileId) -> Bool { 0 <= @reached < @ranking.ranks[file] }
+
+// The status of a file that isn't open.
+fn Inference.status_if_closed(self, file: FileId) -> Status {
+  require file < @seen.size
+  claim result != :current
+  claim (result == :passed) == (@seen[file] or @all_put_behind(file))
+  claim (result == :pending) == @all_put_ahead(file)
+
+  if @seen[file] { return :passed }
+  if @remaining.is_empty() { return :unknown }
+  if @remaining.all(candidate => candidate.has_passed(file)) { return :passed }
+  if @remaining.all(candidate => candidate.has_ahead(file)) { :pending } else { :unknown }
+}
+
+spec fn Inference.all_put_behind(self, file: Int) -> Bool {
+  @remaining.size > 0
+    and every candidate in @remaining { puts_behind(candidate.ranking.ranks, @seen, file) }
+}
+
+spec fn Inference.all_put_ahead(self, file: Int) -> Bool {
+  @remaining.size > 0
+    and @seen.has(true)
+    and every candidate in @remaining { puts_ahead(candidate.ranking.ranks, @seen, file) }
+}
+
+// The status of each surveyed file, by its id.
+pub fn Inference.statuses(self, current: [FileId]) -> List<Status> {
+  require every file in current { file < @seen.size }
+  claim result.size == @seen.size
+  claim every file in 0..result.size { (result[file] == :current) == current.has(file) }
+  claim every file in 0..result.size {
+    (result[file] == :passed) == (not current.has(file) and (@seen[file] or @all_put_behind(file)))
+  }
+
+  claim every file in 0..result.size {
+    (result[file] == :pending) == (not current.has(file) and @all_put_ahead(file))
+  }
+
+  var statuses = List.filled_by(@seen.size, file => @status_if_closed(file))
+  for file in current { statuses[file] = :current }
+  statuses
+}
+
+// The harm to rule out. Say that the copy truly follows `truth`, and has got as far as the rank
+// `position`. Then no file beyond that is called passed.
+pub proof fn nothing_unreached_is_passed(
+  inference: Inference,
+  current: [FileId],
+  truth: Candidate,
+  position: Int,
+  file: FileId,
+) {
+  require inference.remaining.has(truth)
+  require file < inference.seen.size, every open in current { open < inference.seen.size }
+  require every other in 0..inference.seen.size {
+    if inference.seen[other] { truth.ranking.ranks[other] <= position }
+  }
+
+  claim if inference.statuses(current)[file] == :passed { truth.ranking.ranks[file] <= position }
+}
+
+// The lemma above goes on applying, since a copy that only moves forward never loses its order.
+pub fn keeps_the_true_order(
+  take inference: Inference,
+  truth: Candidate,
+  position: Int,
+  sighted: [FileId],
+) -> Bool {
+  require inference.remaining.has(truth)
+  require every file in sighted {
+    file < inference.seen.size and position <= truth.ranking.ranks[file]
+  }
+
+  require every other in 0..inference.seen.size {
+    if inference.seen[other] { truth.ranking.ranks[other] <= position }
+  }
+
+  claim result
+
+  inference.sight(sighted)
+  inference.remaining.any(candidate => candidate.ranking == truth.ranking)
+}
