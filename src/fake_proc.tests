@@ -1,0 +1,19 @@
+// Plays the part of /proc on a fake disk.
+import file_details
+import io
+
+pub fn start_process(pid: Int, started: Int = 500, flags: Int = 0) {
+  io.make_folders("/proc/{pid}/fd")
+  io.make_folders("/proc/{pid}/fdinfo")
+  io.make_folders("/proc/{pid}/task/{pid}")
+  io.save(
+    "/proc/{pid}/stat",
+    "{pid} (cp) R 1 1 1 0 -1 {flags} 0 0 0 0 0 0 0 0 20 0 1 0 {started} 0\n",
+  )
+}
+
+pub fn open_in(pid: Int, descriptor: Int, target: Path, offset: Int = 0, flags: Str = "0100000") {
+  io.remove("/proc/{pid}/fd/{descriptor}")
+  file_details.make_symlink(target, "/proc/{pid}/fd/{descriptor}")
+  io.save("/proc/{pid}/fdinfo/{descriptor}", "pos:\t{offset}\nflags:\t{flags}\nmnt_id:\t32\n")
+}

@@ -1,0 +1,132 @@
+// Samples, through /proc, which files a process and its descendants have open. The process is never
+// stopped or traced, so it may open, close and exit between any two of these reads.
+import io
+import system
+
+pub type Pid = Int where it >= 1
+
+// `started` tells it from a later process that's given the same id.
+pub data Watched { pid: Pid, name: Text, started: Int }
+
+// `path` is below the source folder, and `offset` is how far the file has been read.
+pub data OpenFile { path: List<u8>, offset: Int }
+
+// `is_partial` means that one of the processes wouldn't show its files to this user.
+pub data Sample { files: List<OpenFile> = [], is_partial: Bool = false }
+
+pub type AttachError = no_such_process(Pid) | hidden(Pid)
+
+pub AttachError is Shown {
+  fn text(self) -> LogLine {
+    match self {
+      :no_such_process(pid) => "no process with the id {pid} is running"
+      :hidden(pid) => "process {pid} won't show its open files: run this as its user, or as root"
+    }
+  }
+}
+
+pub fn attach(pid: Pid) -> Watched {
+  watched = identify(pid) else fail AttachError.no_such_process(pid)
+  _ = open_files(pid, "/") catch e {
+    if identify(pid) is none { fail AttachError.no_such_process(pid) }
+    if e.reason is :denied { fail AttachError.hidden(pid) }
+    fail e
+  }
+
+  watched
+}
+
+// Returns the files below `folder`, which is a real path, or none if the process has ended.
+pub fn Watched.sample(self, folder: [u8]) -> Sample? {
+  prefix = concat([folder.strip_suffix("/") else folder, "/"])
+  var sample = Sample {}, waiting: List<Pid> = [@pid]
+  while waiting.pop() is some(pid) {
+    {
+      sample.files.append(open_files(pid, prefix))
+      waiting.append(children_of(pid))
+    } catch _ {
+      // A process that's exiting refuses too, but has nothing left to show.
+      has_ended = (identify(pid) is none) catch _ { false }
+      if not has_ended { sample.is_partial = true }
+    }
+  }
+
+  // This comes last, so that no file of a later process with the same id can get in.
+  if identify(@pid)?.started == @started { sample } else { none }
+}
+
+fn open_files(pid: Pid, prefix: [u8]) -> List<OpenFile> {
+  io.list_names("/proc/{pid}/fd").filter_map(descriptor => open_file(pid, descriptor, prefix))
+}
+
+fn open_file(pid: Pid, descriptor: Str, prefix: [u8]) -> OpenFile? {
+  target = try target_of(pid, descriptor)
+  path = try target.strip_prefix(prefix)
+
+  // A tiny file is often closed before its details can be read, but it was open all the same.
+  info = read_if_there("/proc/{pid}/fdinfo/{descriptor}") else return OpenFile { path, offset: 0 }
+  flags = info_field(info, "flags:", 8) else fail io.error("/proc/{pid}/fdinfo", :invalid)
+  if (flags & access_mode) != read_only { return none }
+
+  // By now the descriptor may stand for the next file, and the offset be that one's.
+  if target_of(pid, descriptor) != target { return OpenFile { path, offset: 0 } }
+  offset = info_field(info, "pos:", 10) else fail io.error("/proc/{pid}/fdinfo", :invalid)
+  OpenFile { path, offset }
+}
+
+const access_mode = 3  // O_ACCMODE
+const read_only = 0    // O_RDONLY
+const exiting = 4      // PF_EXITING
+
+// Returns none for a descriptor that has been closed, and for one with no path, such as a pipe.
+fn target_of(pid: Pid, descriptor: Str) -> List<u8>? {
+  link: Path = "/proc/{pid}/fd/{descriptor}"
+  target = io.real_path(link.any_links()) catch e {
+    if e.reason is :denied { fail e }
+    return none
+  }
+
+  system.raw_name_bytes(target)
+}
+
+fn info_field(info: [u8], name: Str, radix: Int) -> Int? {
+  line = try info.split('\n').first_where(each => each.starts_with(name))
+  line[name.size..].trim().parse_digits(radix)
+}
+
+// Each thread has its own list.
+fn children_of(pid: Pid) -> List<Pid> {
+  var children = List<Pid>()
+  for thread in io.list_names("/proc/{pid}/task") {
+    listed = read_if_there("/proc/{pid}/task/{thread}/children") else continue
+    children.append(listed.words().filter_map(word => Pid.of(try word.to_int())))
+  }
+
+  children
+}
+
+// Returns none unless the process is running.
+fn identify(pid: Pid) -> Watched? {
+  line = try read_if_there("/proc/{pid}/stat")
+  stat = parse_stat(line) else fail io.error("/proc/{pid}/stat", :invalid)
+  if (stat.flags & exiting) != 0 { return none }
+  Watched { pid, name: stat.name, started: stat.started }
+}
+
+data ProcessStat { name: Text, flags: Int, started: Int }
+
+// The name is in parentheses, and may itself have spaces and parentheses.
+fn parse_stat(line: [u8]) -> ProcessStat? {
+  (name, after_name) = (try line.cut('(').1).cut_last(')')
+  fields = (try after_name).words().list()
+  ProcessStat {
+    name: name.utf8_lossy(),
+    flags: try (try fields.get(6)).to_int(),
+    started: try (try fields.get(19)).to_int(),
+  }
+}
+
+// A process that ends in the middle of a read gives ESRCH, which arrives as `other`.
+fn read_if_there(path: Path) -> List<u8>? {
+  io.read(path) catch io.Error { reason: :missing | :other, .. } { return none }
+}

@@ -1,0 +1,67 @@
+import system { FakeDisk }
+import ./fake_proc { open_in, start_process }
+
+fn disk_with_files() -> FakeDisk {
+  var disk = FakeDisk.new()
+  for path in ["/in/a", "/in/b/c", "/input/a", "/out/a"] { disk.files[path] = [] }
+  disk
+}
+
+with Fs, Disk, FileInfo, FileControl = disk_with_files()
+
+fn sampled(watched: Watched, folder: Str) -> Text {
+  sample = watched.sample(folder) else return "ended"
+  sample.files.map(file => "{file.path.utf8_lossy()}@{file.offset}").join(" ")
+}
+
+test "only files that are open for reading below the source are sampled" {
+  start_process(7)
+  open_in(7, 3, "/in/b/c", offset: 4096)
+  open_in(7, 4, "/input/a")
+  open_in(7, 5, "/in/a", flags: "0100001")
+  open_in(7, 6, "/pipe:[12]")
+  expect sampled(attach(7), "/in") == "b/c@4096"
+  expect sampled(attach(7), "/") == "in/b/c@4096 input/a@0"
+}
+
+test "a file that's closed in the middle of a sample was still seen" {
+  start_process(7)
+  open_in(7, 3, "/in/a", offset: 9)
+  io.remove("/proc/7/fdinfo/3")
+  expect sampled(attach(7), "/in") == "a@0"
+}
+
+test "descendants are sampled, and one that has gone is no failure" {
+  for pid in [7, 8, 10] { start_process(pid) }
+  io.save("/proc/7/task/7/children", "8 9 ")
+  io.save("/proc/8/task/8/children", "10 ")
+  open_in(10, 3, "/in/a")
+  expect attach(7).sample("/in") == Sample { files: [OpenFile { path: copy "a".bytes, offset: 0 }] }
+}
+
+test "a process has ended if it's gone, exiting or replaced" {
+  start_process(7)
+  open_in(7, 3, "/in/a")
+  watched = attach(7)
+  match each(0..3) {
+    0 => io.remove_tree("/proc/7")
+    1 => start_process(7, flags: 0x400004)
+    else => start_process(7, started: 501)
+  }
+
+  expect sampled(watched, "/in") == "ended"
+}
+
+test "a missing or hidden process is refused, and a hidden child is reported" {
+  for pid in [7, 8] { start_process(pid) }
+  io.save("/proc/7/task/7/children", "8 ")
+  Fs.denied = ["/proc/8/fd"]
+  expect attach(9) fails :no_such_process(9)
+  expect attach(8) fails :hidden(8)
+  expect attach(7).sample("/in") == Sample { is_partial: true }
+}
+
+expect parse_stat("7 (a) (b c) R 1 1 1 0 -1 64 0 0 0 0 0 0 0 0 20 0 1 0 500 0\n")
+  == ProcessStat { name: "a) (b c", flags: 64, started: 500 }
+
+expect parse_stat("7 (cp) R 1") is none
