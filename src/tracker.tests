@@ -1,0 +1,59 @@
+import ./trees { tree_of }
+
+// Semicolons part the samples, and a@5 is the file a at offset 5.
+fn tracked(samples: Str) -> Tracker {
+  tree = tree_of("a b c d e")
+  var tracker = Tracker.new(tree)
+  for sample in samples.split(';') {
+    tracker.observe(tree, sample.words().map(word => {
+      (path, offset) = word.cut('@')
+      OpenFile { path: copy path.bytes, offset: offset?.to_int() else 0 }
+    }))
+  }
+
+  tracker
+}
+
+// A mark for each of the files a to e.
+fn marks(samples: Str) -> Text {
+  tracked(samples)
+    .statuses()
+    .map(status => match status {
+      :passed => "#"
+      :current => ">"
+      :pending => "."
+      :unknown => "?"
+    })
+    .join("")
+}
+
+test marks {
+  ""              => "?????"
+  "b;d"           => "###>."
+  "d;b"           => ".>###"
+
+  // Nothing else is seen after d, so the copy may have died in it.
+  "b;d;;"         => "###>."
+
+  // A file that's newer than the survey is no sighting.
+  "b;new;d;new"   => "###>."
+
+  // The process has held e open all along, and it's no clue to the order.
+  "e"             => "????>"
+  "e;e;e a;e;e c" => "##>.>"
+  "e a;e c"       => "##>.>"
+  "e;e a;e c;d"   => "###>."
+}
+
+test "a file that was already open is sighted once it's read further" {
+  expect tracked("c@5;c@5").sightings == 0
+  expect tracked("c@5;c@6;c@7").sightings == 1
+  expect tracked(";c;c;;c").sightings == 1
+}
+
+test "an offset never goes back, or past the surveyed size" {
+  expect tracked("a@50;a").current == [Reading { file: 0, offset: 50 }]
+  expect tracked("a@500 a@7").current == [Reading { file: 0, offset: 100 }]
+}
+
+expect tracked("e;a e").position() == Reading { file: 0, offset: 0 }
