@@ -1,19 +1,68 @@
-// copywatch SOURCE
+// copywatch PID SOURCE
 import cli
 import io
+import system
+import tasks
+import ./display { Display }
+import ./process { Pid, Watched }
+import ./progress { Progress }
+import ./report
 import ./source
+import ./wording { name_text }
 
-// Surveys the folder that a copy reads from.
-data Options { source: cli.File }
+// Shows how far a running copy of a folder tree has got, and how long it has left.
+data Options {
+  pid: Pid,              // the process that's copying, or one that started it
+  source: cli.File,      // the folder that it copies from
+  every: Interval = 1s,  // the time between reports
+  limit: Interval?,      // stop watching after this long
+}
 
-Options is cli.Cli { source as "SOURCE" }
+type Interval = Duration where it > 0s, "has to be more than 0s"
+
+Options is cli.Cli {
+  pid as "PID", source as "SOURCE", every as "--every TIME", limit as "--for TIME"
+}
+
+const sample_interval = 10ms
+const longest_wait_for_first_report = 1s
+
+// Reports until the process ends, or the time limit is reached.
+fn watch(watched: Watched, folder: [u8], take progress: Progress, options: Options) {
+  title = "{name_text(watched.name)} ({watched.pid}) in {name_text(folder)}"
+  start = Clock.monotonic()
+  var display = Display.new()
+  var next_report = start + min(options.every, longest_wait_for_first_report)
+  loop {
+    sample = watched.sample(folder)
+    now = Clock.monotonic()
+    if sample is some(taken) { progress.observe(taken, now) }
+
+    phase: report.Phase = if sample is none { :ended } else { :running }
+    is_last = phase == :ended or (options.limit is some(limit) and now - start >= limit)
+    if is_last or now >= next_report {
+      display.show(report.report_lines(title, progress, phase, now, display.page()))
+      next_report = Clock.monotonic() + options.every
+    }
+
+    if is_last or tasks.sleep(sample_interval) != :woke { return }
+  }
+}
 
 fn main() -> u8 {
   options = cli.read<Options>("copywatch") catch e { return cli.report(e) }
-  tree = source.survey_folder(options.source.path()) catch e {
+  (watched, folder, tree) = {
+    // The process comes first, so that a wrong id doesn't have to wait for the survey.
+    attached = process.attach(options.pid)
+    real_path = system.raw_name_bytes(io.real_path(options.source.path()))
+    (attached, real_path, source.survey_folder(options.source.path()))
+  } catch e {
     return io.report(2, "copywatch: {e}")
   }
 
-  Console.print("{tree.files.size} files, {tree.total_bytes} bytes")
+  watch(watched, folder, Progress.new(tree, Clock.monotonic()), options) catch e {
+    return io.report(1, "copywatch: {e}")
+  }
+
   0
 }

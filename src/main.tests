@@ -1,10 +1,95 @@
-// These tests run the real main on a simulated machine.
-import server/scenarios { CommandResult, run_command }
+// These tests run the real main on a simulated machine, and play the copy's part in its /proc.
+import file_details
+import io
+import server/scenarios { CommandResult, main_host, run_command, start_command, wait }
+import ./fake_proc { open_in, start_process }
 
-test "a folder is surveyed" with scenarios {
-  scenarios.run(main, autostart: false, files: [("in/a", "12"), ("in/b/c", "345")], () => {
-    expect run_command("in") == CommandResult { stdout: "2 files, 5 bytes\n" }
-    expect run_command("x")
-      == CommandResult { exit_code: 2, stderr: "copywatch: \"x\": no such file or folder\n" }
+// Process 7 is running, and the source is /in.
+fn with_copy(scene: fn()) {
+  files: List<(Str, [u8])> = [
+    ("/in/c/1", "1"),
+    ("/in/a/1", "1"),
+    ("/in/d/1", "1"),
+    ("/in/b/1", "1"),
+  ]
+  scenarios.run(main, autostart: false, files: files, () => {
+    start_process(7)
+    scene()
+  })
+}
+
+test "a copy is followed until it ends, and the file that it died in isn't passed" with scenarios {
+  with_copy(() => {
+    tool = start_command("7 /in")
+    wait(100ms)
+    open_in(7, 3, "/in/a/1")
+    wait(500ms)
+    open_in(7, 3, "/in/b/1")
+    wait(500ms)
+    expect tool.stdout().contains("\nNow        b/1 (1 B)\nTime left  up to ")
+
+    open_in(7, 3, "/in/d/1")
+    wait(100ms)
+    io.remove("/proc/7/fd/3")
+    wait(100ms)
+    io.remove_tree("/proc/7")
+    expect tool.wait_for_exit(1s) == 0
+    expect tool.stdout().count("cp (7) in /in: 4 files, 4 B\n") == 2
+    expect tool.stdout().contains("\n3 passed, 1 current, 0 pending, 0 unknown\n\nEnded ")
+    expect tool.stdout().ends_with("  ✓ finished a/ b/ c/\n  ▶ current  d/  0 of 1 file passed\n")
+  })
+}
+
+test "the first report comes soon, and the last at the time limit" with scenarios {
+  with_copy(() => {
+    result = run_command("7 /in --every 2s --for 4s")
+    expect result.exit_code == 0 and result.stdout.count("cp (7)") == 3
+    expect not result.stdout.contains("\u{1b}")
+  })
+}
+
+test "on a terminal, a report replaces the last and fits the screen" with scenarios {
+  with_copy(() => {
+    tool = start_command("7 /in --for 1.5s", has_terminal: true)
+    tool.resize(20, 5)
+    expect tool.wait_for_exit(2s) == 0
+    frame = "cp (7) in /in: 4 f…\n{"▒".repeat(18)}…\n0 passed, 0 curren…\n\n"
+    expect tool.terminal_output().replace("\r\n", "\n") == "{frame}\r\u{1b}[4A\u{1b}[J{frame}"
+  })
+}
+
+test "an unreadable subfolder is reported, and the rest is watched" with scenarios {
+  with_copy(() => {
+    file_details.chmod("/in/b", 0)
+    result = run_command("7 /in --for 1s")
+    expect result.stderr == "copywatch: left out of the survey: \"/in/b\": access is denied\n"
+    expect result.stdout.contains("3 files, 3 B")
+    expect result.stdout.contains("the survey lacks 1 unreadable folder")
+  })
+}
+
+fn refusal(message: Str) -> CommandResult {
+  CommandResult { exit_code: 2, stderr: "copywatch: {message}\n" }
+}
+
+test "what can't be watched is refused" with scenarios {
+  with_copy(() => {
+    expect run_command("8 /in") == refusal("no process with the id 8 is running")
+    expect run_command("7 /x") == refusal("\"/x\": no such file or folder")
+    expect run_command("7 /in/a/1").exit_code == 2
+    expect run_command("0 /in").exit_code == 2
+    expect run_command("7 /in --every 0s").exit_code == 2
+
+    main_host().edit_disk(disk => disk.denied = ["/proc/7/fd"])
+    expect run_command("7 /in")
+      == refusal("process 7 won't show its open files: run this as its user, or as root")
+  })
+}
+
+test "a reader that goes away ends the tool" with scenarios {
+  with_copy(() => {
+    tool = start_command("7 /in")
+    tool.close_output()
+    expect tool.wait_for_exit(2s) == 1
   })
 }

@@ -5,16 +5,28 @@ import system
 import unix { FileInfo }
 import ./survey { Entry, Survey }
 
-// A subfolder that can't be read is logged, and marked in the survey.
+const time_between_notes = 5s
+
+// A subfolder that can't be read is logged, and marked in the survey. A long survey logs how far it
+// has got.
 pub fn survey_folder(path: Path) -> Survey {
   top = io.Folder.open_to_read(path)
   top_entries = entries_of(top)
+  var names = top_entries.size, noted_at = Clock.monotonic()
   Survey.new(below => {
     if below.is_empty() { return top_entries }
-    entries_of(top.subfolder(system.decode_file_name(below))) catch e {
+    entries = entries_of(top.subfolder(system.decode_file_name(below))) catch e {
       Log.line("copywatch: left out of the survey: {e}")
       return none
     }
+
+    names += entries.size
+    if Clock.monotonic() - noted_at >= time_between_notes {
+      Log.line("copywatch: surveying: {names} names so far")
+      noted_at = Clock.monotonic()
+    }
+
+    entries
   })
 }
 

@@ -31,6 +31,10 @@ pub type Survey {
 // Sparse files can add up to more than an Int holds.
 pub data TooManyBytes {}
 
+pub TooManyBytes is Shown {
+  fn text(self) -> LogLine { "the files add up to more than 8 EiB" }
+}
+
 type Found { files: List<Label> = [], sizes: List<Int> = [], total_bytes: Int = 0 }
 
 // `list` is given a folder's path below the top, which is empty for the top itself. It returns the
