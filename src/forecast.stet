@@ -17,9 +17,10 @@ pub type Forecast { timings: Map<Order, Timing> = Map(), stretch_start: Monotoni
 
 pub fn Forecast.new() -> Forecast { Forecast {} }
 
-// Call it right after a sighting. The work done is known exactly then, while in the middle of a
-// file the offset may lag by gigabytes, which would pass for a cost per file.
-pub fn Forecast.note_sighting(edit self, tracker: Tracker, sizes: [Int], now: MonotonicTime) {
+// Call it right after a new file or offset is seen, when the work done is known exactly. At other
+// times an offset may lag by gigabytes, which would pass for a cost per file.
+pub fn Forecast.note_movement(edit self, tracker: Tracker, sizes: [Int], now: MonotonicTime) {
+  if tracker.sightings == 0 { return }
   if @stretch_start is some(start) and now - start < shortest_stretch { return }
 
   @timings = Map.of(tracker.inference.remaining, candidate => {

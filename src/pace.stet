@@ -106,7 +106,12 @@ fn Pace.fit(self) -> Fit {
 
   // Three standard errors each way, and more while there are few stretches to measure the noise by.
   spare = F64(@stretches - 2)
-  reach = (3.0 + 6.0 / spare) * noise * (@seconds / spare / xx).sqrt()
+  scatter = (3.0 + 6.0 / spare) * noise * (@seconds / spare / xx).sqrt()
+
+  // An uneven speed is in x as well as y, which skews the share however many stretches there are.
+  // It's doubled because the skewed fit hides some of that noise.
+  skew = 2.0 * noise * noise * @seconds / xx
+  reach = scatter + skew
   Fit { least_share: max(share - reach, 0.0), most_share: min(share + reach, 1.0), noise }
 }
 

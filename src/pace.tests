@@ -71,3 +71,14 @@ test "the range holds the true time, whatever has been seen" (mixes: List<Mix>, 
     expect holds(pace.time_for(ahead), true_seconds(ahead))
   }
 }
+
+test "an uneven speed in large files never passes for a cost per file" (seed: u64) {
+  // Files cost nothing here. Each stretch lasts as long, and it's the bytes that vary.
+  var pace = Pace.new(), rng = random.new(seed)
+  for n in 0..20_000 {
+    bytes = 10_000_000 + rng.below(30_000_000)
+    pace.add(Work { files: if n % 10 == 0 { 1 } else { 0 }, bytes }, 250ms)
+  }
+
+  expect pace.cost_of(Work { files: 1, bytes: 0 }).low == 0.0
+}

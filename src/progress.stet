@@ -18,10 +18,13 @@ pub fn Progress.new(take tree: Survey, now: MonotonicTime) -> Progress {
 }
 
 pub fn Progress.observe(edit self, sample: Sample, now: MonotonicTime) {
-  (sightings, current) = (@tracker.sightings, @tracker.current)
+  before = @tracker.current
   @tracker.observe(@tree, sample.files)
-  if @tracker.sightings > sightings { @forecast.note_sighting(@tracker, @tree.sizes, now) }
-  if @tracker.current != current { @moved_at = now }
+  if @tracker.current != before {
+    @forecast.note_movement(@tracker, @tree.sizes, now)
+    @moved_at = now
+  }
+
   @is_partly_hidden = sample.is_partial
 }
 

@@ -95,3 +95,10 @@ test "there's no estimate before a sighting, or once no order remains" {
 
   expect has_estimate == [false, true, false]
 }
+
+test "offsets in large files limit what the tiny files ahead can cost" {
+  // Going by whole files alone, each of the 10,000 could cost as much as a large one: hours in all.
+  play(mixed_tree("c/0/last"), 0s, true, (at, estimate, _) => {
+    if at == 15s { expect (estimate?.time_left.high else 1e9) < 900.0 }
+  })
+}
