@@ -15,7 +15,7 @@ pub fn name_text(name: [u8]) -> Text { printf.replace_control_chars(system.decod
 // Rounds outward, so that what's shown covers the span.
 pub fn time_range_text(span: Span) -> Text {
   low = time_text(span.low, :down)
-  high = span.high else return "at least {low}"
+  high = span.high else return if span.low < 1.0 { "not known yet" } else { "at least {low}" }
   if span.low < 1.0 {
     "up to {time_text(max(high, 1.0), :up)}"
   } else {

@@ -1,6 +1,7 @@
 fn time_range(low: F64, high: F64?) -> Text { time_range_text(Span { low, high }) }
 
 test time_range {
+  0.0, none      => "not known yet"
   0.0, 0.0       => "up to 1 s"
   0.4, 6.1       => "up to 7 s"
   59.9, 121.0    => "59 s to 3 min"
