@@ -5,4 +5,4 @@ stet 55 sha384:26ddffcae810c9e652173bd82c143449b901fbec22662ef3d37be99e9c436ea6b
 limits src/main.stet
   may read anything
   only src/process may use Path.any_links
-  nobody may use programs, network
+  nobody may use programs, network, files except files.read

@@ -1,7 +1,9 @@
 // All that's known about one copy. It uses no ports: samples and the time are passed in.
 import ./forecast { Estimate, Forecast }
+import ./inference { Status }
 import ./process { Sample }
 import ./survey { Survey }
+import ./tally { Tally }
 import ./tracker { Tracker }
 
 pub type Progress {
@@ -11,6 +13,7 @@ pub type Progress {
   pub readonly is_partly_hidden: Bool = false,
   forecast: Forecast = Forecast.new(),
 }
+  claim @tracker.inference.seen.size == @tree.files.size
 
 pub fn Progress.new(take tree: Survey, now: MonotonicTime) -> Progress {
   tracker = Tracker.new(tree)
@@ -26,6 +29,15 @@ pub fn Progress.observe(edit self, sample: Sample, now: MonotonicTime) {
   }
 
   @is_partly_hidden = sample.is_partial
+}
+
+// Each file's status, and their counts.
+pub fn Progress.census(self) -> (List<Status>, Tally) {
+  claim result.1.passed + result.1.current + result.1.pending + result.1.unknown == @tree.files.size
+
+  statuses = @tracker.statuses()
+  counts = Tally.of(statuses)
+  (statuses, counts)
 }
 
 pub fn Progress.estimate(self, now: MonotonicTime) -> Estimate? {

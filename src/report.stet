@@ -24,8 +24,7 @@ pub fn report_lines(
   page: Page,
 ) -> List<Text> {
   tree = progress.tree
-  statuses = progress.tracker.statuses()
-  counts = Tally.of(statuses)
+  (statuses, counts) = progress.census()
   var lines: List<Text> = [
     "{title}: {count_text(tree.files.size, "file")}, {size_text(tree.total_bytes)}",
     bar(counts),
