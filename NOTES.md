@@ -2,10 +2,13 @@
 
 ## Open questions
 - **What if the copy follows an order that isn't on the list?** A listed order may fit for a while,
-  and files are then counted as passed on its word. The spec allows that, so the display always says
-  which orders its counts rest on.
-- **What if the copy works on many files at once?** Such a copy soon contradicts every order. The
-  tool then counts only what it has seen, and gives no time.
+  and files are then counted as passed on its word. The spec allows that, so the display always names
+  orders that its counts rest on.
+- **What if the copy works on many files at once, or goes through the tree twice?** It then
+  contradicts every order. The tool counts only what it has seen, and gives no time.
+- **What if the copy follows symbolic links, as `cp -L` does?** A link's target in the tree then looks
+  like a sighting of that target. The counts may jump ahead, until the next sighting drops the order.
+  The copy is assumed not to follow links.
 
 ## Rules that must always hold
 1. An order that a sighting contradicts is dropped for good, and no other order is.
@@ -17,3 +20,22 @@
 5. A branch is called finished only when every file in it is passed.
 6. The time range allows for tiny files ahead: few bytes left never means that little time is left.
 7. Watching never disturbs the copy: no file is changed, and no signal is sent.
+
+## Other rules
+- Anything but a folder counts as a file. Links, pipes and devices have 0 bytes, and no link below the
+  source is followed. Each name of a hard-linked file counts in full, and so does a sparse file.
+- The survey enters other disks that are mounted below the source, and is taken once. Newer files are
+  ignored.
+- A subfolder that can't be read, or whose path below the source is over 4 kB, is logged and left out.
+  The report warns of it, and the exit code is still 0.
+- A survey that takes over 5 s logs how many names it has found.
+- Open files are matched by their real paths, so give the source as the process reaches it, and not
+  through another mount of the same disk. Files that are open for writing are ignored.
+- A file that was open before the first sample is current, but is a sighting only if it's read further
+  or closed before any other is sighted.
+- Files that first appear in the same sample don't contradict each other.
+- When the process ends, the counts stay as they were last seen, since it may have failed.
+- The report warns after 5 s with no new file or offset, and while a descendant won't show its files.
+- Alphabetical order ignores case and punctuation, as en_US does for ASCII names. Other characters
+  sort by their bytes.
+- Folders with no files aren't shown among the branches.

@@ -1,3 +1,75 @@
 # copywatch
 
-Shows the progress of a silent copy of a folder tree. SPEC.md describes it.
+Shows the progress of a copy that's already running and prints nothing, such as `cp -a`, `tar` or a
+restore script. It's for Linux, and has to run as the copy's user or as root.
+
+    stet build    # writes tmp/main, which you can install as copywatch
+
+    cp -a /usr/share /tmp/restored &
+    tmp/main $! /usr/share
+
+```
+cp (3813) in /backup: 1,000,000 files, 449.8 MB
+████▒···································  11% of files passed
+110,412 passed, 1 current, 889,587 pending, 0 unknown
+
+Now        etc/d94/f755.dat (90 B)
+Time left  50 s to 107 s
+Costs      per file up to 83 µs, per MB up to 183 ms
+Orders     4 of 24 left after 428 sightings
+           by inode, depth first
+           by inode, files before folders
+           by inode, folders before files; …
+
+  ✓ finished home/
+  ▶ current  etc/  10,412 of 100,000 files passed
+    ✓ finished d10/ d14/ d39/ d41/ d44/ d5/ d69/ d80/ d81/ d87/
+    ▶ current  d94/  412 of 1,000 files passed
+    · pending  d0/ d1/ d11/ d12/ d13/ d15/ d16/ d17/ and 81 more
+  · pending  Archive/ mail/ opt/ photos/ projects/ srv/ var/ video/
+```
+
+The report is redrawn each second until the process ends. In a pipe or a file, each report follows the
+last. `--every 30s` sets the interval, and `--for 10s` stops early. The exit code is 2 if the process
+or the folder can't be watched, 1 if watching or printing fails, and otherwise 0.
+
+## How it works
+It surveys the source folder, and then looks in /proc every 10 ms for files that the process or its
+descendants have open. A newly opened file is a *sighting*. It tests 24 walking orders against these:
+
+- Each folder is sorted as listed (`tar`), by inode (`cp`), by name, by path or alphabetically, and
+  walked depth first, files before folders, folders before files or level by level.
+- Four more have a top level that the shell sorted, as in `cp -a source/* target`.
+
+| A file is | If |
+|-|-|
+| current | it was open when any file was last seen open |
+| passed | it was sighted earlier, or every remaining order puts it before a sighted file |
+| pending | every remaining order puts it after all the sighted files |
+| unknown | the orders disagree, none remains, or nothing has been sighted yet |
+
+"Passed" means that the copy has moved beyond the file, and not that it was copied correctly.
+
+Under each remaining order it fits a cost per file and a cost per byte, and the time range covers all
+those orders. If it has only seen large files, it can't tell what a tiny one costs, so the range is
+wide until some have gone by. A million files take about 4 s to survey from the cache, and 170 MB.
+
+## What's checked
+**Proved,** given the sightings and each order's ranking of the files:
+- An order is dropped exactly when it puts a newly sighted file before one that was sighted earlier,
+  and it never comes back.
+- A file that was never sighted is passed only if every remaining order agrees, and never when none
+  remains.
+- If the copy only moves forward through one of the remaining orders, that order is kept, and no file
+  beyond the copy's position is called passed.
+- Passed, current, pending and unknown files add up to the survey's total.
+- A branch is finished exactly when all the files that the survey gives it are passed, and none of its
+  folders was unreadable.
+
+**Only tested:** the survey, the rankings, reading /proc, which open files count as sightings, the
+costs, the time range and the display. The time range is an estimate, tested on simulated copies.
+test/copies.py checks the counts and branches against real runs of `cp`, `tar` and Python's `os.walk`,
+and slow/million.sh does so for the first two with a million files.
+
+**Checked when it's built:** the program has no way to change a file, signal or start a process, or
+use the network.
