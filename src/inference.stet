@@ -66,11 +66,8 @@ pub fn Inference.sight(edit self, sighted: [FileId]) {
 
   @drop_contradicted(sighted)
   spec kept = rankings_of(@remaining)
-  for at, newest in sighted {
+  for newest in sighted {
     invariant rankings_of(@remaining) == kept and @seen.size == old @seen.size
-    invariant every file in 0..@seen.size {
-      @seen[file] == ((old @seen)[file] or sighted[..at].has(file))
-    }
 
     @note(newest)
   }
@@ -81,9 +78,7 @@ fn Inference.drop_contradicted(edit self, sighted: [FileId]) {
   claim @remaining == uncontradicted(old @remaining, @seen, sighted) and @seen == old @seen
 
   candidates = replace(edit @remaining, [])
-  for at, candidate in take candidates {
-    invariant @remaining == uncontradicted((old @remaining)[..at], @seen, sighted)
-
+  for candidate in take candidates {
     if not sighted.any(file => candidate.has_passed(file)) { @remaining.push(candidate) }
   }
 }
