@@ -60,7 +60,7 @@ fn main() -> u8 {
     return io.report(2, "copywatch: {e}")
   }
 
-  watch(watched, folder, Progress.new(tree, Clock.monotonic()), options) catch e {
+  watch(watched, folder, Progress.new(tree), options) catch e {
     return io.report(1, "copywatch: {e}")
   }
 

@@ -9,27 +9,30 @@ import ./tracker { Tracker }
 pub type Progress {
   pub readonly tree: Survey,
   pub readonly tracker: Tracker,
-  pub readonly moved_at: MonotonicTime,  // when the open files or their offsets last changed
+  moved_at: MonotonicTime? = none,  // the first sample, or the last with a new file or offset
   pub readonly is_partly_hidden: Bool = false,
   forecast: Forecast = Forecast.new(),
 }
   claim @tracker.inference.seen.size == @tree.files.size
 
-pub fn Progress.new(take tree: Survey, now: MonotonicTime) -> Progress {
+pub fn Progress.new(take tree: Survey) -> Progress {
   tracker = Tracker.new(tree)
-  Progress { tree, tracker, moved_at: now }
+  Progress { tree, tracker }
 }
 
 pub fn Progress.observe(edit self, sample: Sample, now: MonotonicTime) {
   before = @tracker.current
   @tracker.observe(@tree, sample.files)
-  if @tracker.current != before {
+  if @moved_at is none or @tracker.current != before {
     @forecast.note_movement(@tracker, @tree.sizes, now)
     @moved_at = now
   }
 
   @is_partly_hidden = sample.is_partial
 }
+
+// How long the copy has been watched without moving.
+pub fn Progress.time_still(self, now: MonotonicTime) -> Duration { now - (@moved_at else now) }
 
 // Each file's status, and their counts.
 pub fn Progress.census(self) -> (List<Status>, Tally) {

@@ -31,7 +31,7 @@ fn play(
   ranks = orders.rank_known_orders(tree)[0].ranks
   total = tree.sizes.sum(size => cost_of(size).micros()) * 1us
   start = Clock.monotonic()
-  var progress = Progress.new(tree, start), opened_at = 0s, at = attach_at
+  var progress = Progress.new(tree), opened_at = 0s, at = attach_at
   for file in List.filled_by(ranks.size, file => file).sorted_by(file => ranks[file]) {
     closed_at = opened_at + cost_of(tree.sizes[file])
     while at < closed_at {
@@ -83,7 +83,7 @@ test "the range also covers a remaining order that has the last large file behin
 
 test "there's no estimate before a sighting, or once no order remains" {
   start = Clock.monotonic()
-  var progress = Progress.new(trees.tree_of("a b c d e"), start)
+  var progress = Progress.new(trees.tree_of("a b c d e"))
   var has_estimate = List<Bool>()
   for second, path in ["a", "e", "c"] {
     progress.observe(
@@ -101,4 +101,12 @@ test "offsets in large files limit what the tiny files ahead can cost" {
   play(mixed_tree("c/0/last"), 0s, true, (at, estimate, _) => {
     if at == 15s { expect (estimate?.time_left.high else 1e9) < 900.0 }
   })
+}
+
+test "the time before the first sample isn't a stall" {
+  start = Clock.monotonic()
+  var progress = Progress.new(trees.tree_of("a"))
+  progress.observe(Sample {}, start + 1m)
+  progress.observe(Sample {}, start + 62s)
+  expect progress.time_still(start + 63s) == 3s
 }

@@ -125,7 +125,7 @@ fn warnings(progress: Progress, phase: Phase, now: MonotonicTime) -> List<Text> 
     found.push("a process won't show its open files to this user")
   }
 
-  still = now - progress.moved_at
+  still = progress.time_still(now)
   if phase == :running and still >= stall_worth_noting {
     found.push("no movement seen for {time_text(still.float_seconds(), :down)}")
   }

@@ -3,8 +3,8 @@ import ./trees { tree_of }
 
 // Sees one of the paths each second, and reports `pause` after the last.
 fn reported(paths: Str, seen: Str, phase: Phase = :running, pause: Duration = 0s) -> Text {
-  var now = Clock.monotonic(), progress = Progress.new(tree_of(paths), now)
-  for path in seen.words() {
+  var now = Clock.monotonic(), progress = Progress.new(tree_of(paths))
+  for path in seen.split(' ') {
     now += 1s
     progress.observe(Sample { files: [OpenFile { path: copy path.bytes, offset: 40 }] }, now)
   }
