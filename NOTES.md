@@ -26,8 +26,9 @@
   source is followed. Each name of a hard-linked file counts in full, and so does a sparse file.
 - The survey enters other disks that are mounted below the source, and is taken once. Newer files are
   ignored.
-- A subfolder that can't be read, or whose path below the source is over 4 kB, is logged and left out.
-  The report warns of it, and the exit code is still 0.
+- A subfolder that can't be read is logged and left out. The report warns of it, and the exit code is
+  still 0.
+- A file whose real path is over 4 kB is counted, but is never sighted.
 - A survey that takes over 5 s logs how many names it has found.
 - Open files are matched by their real paths, so give the source as the process reaches it, and not
   through another mount of the same disk. Files that are open for writing are ignored.

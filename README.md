@@ -52,7 +52,8 @@ descendants have open. A newly opened file is a *sighting*. It tests 24 walking 
 
 Under each remaining order it fits a cost per file and a cost per byte, and the time range covers all
 those orders. If it has only seen large files, it can't tell what a tiny one costs, so the range is
-wide until some have gone by. A million files take about 4 s to survey from the cache, and 170 MB.
+wide until some have gone by. With a warm cache, a million files take about 4 s and 170 MB to survey,
+or twice that if they're all in one folder.
 
 ## What's checked
 **Proved,** given the sightings and each order's ranking of the files:
