@@ -32,8 +32,9 @@
 - A survey that takes over 5 s logs how many names it has found.
 - Open files are matched by their real paths, so give the source as the process reaches it, and not
   through another mount of the same disk. Files that are open for writing are ignored.
-- A file that was open before the first sample is current, but is a sighting only if it's read further
-  or closed before any other is sighted.
+- A file that's open in the first sample is current, but is never a sighting, since it may be a script
+  or a list of names. If it's read further, the time left is worked out from it until the first
+  sighting, and the costs are then learned afresh.
 - Files that first appear in the same sample don't contradict each other.
 - When the process ends, the counts stay as they were last seen, since it may have failed.
 - The report warns after 5 s with no new file or offset, and while a descendant won't show its files.

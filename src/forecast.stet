@@ -3,7 +3,7 @@ import ./inference { Candidate }
 import ./orders { Order }
 import ./pace { Pace, Span, Work }
 import ./survey { Survey }
-import ./tracker { Reading, Tracker }
+import ./tracker { Tracker }
 
 // Measuring a stretch runs through every file, and a much shorter one would be mostly sampling
 // noise.
@@ -20,11 +20,11 @@ pub fn Forecast.new() -> Forecast { Forecast {} }
 // Call it right after a new file or offset is seen, when the work done is known exactly. At other
 // times an offset may lag by gigabytes, which would pass for a cost per file.
 pub fn Forecast.note_movement(edit self, tracker: Tracker, sizes: [Int], now: MonotonicTime) {
-  if tracker.sightings == 0 { return }
+  if tracker.sightings == 0 and tracker.guess is none { return }
   if @stretch_start is some(start) and now - start < shortest_stretch { return }
 
   @timings = Map.of(tracker.inference.remaining, candidate => {
-    done = work_done(candidate, tracker.current, sizes)
+    done = work_done(candidate, tracker, sizes)
     (
       candidate.ranking.order,
       Timing { pace: @pace_so_far(candidate.ranking.order, done, now), done },
@@ -49,29 +49,30 @@ fn Forecast.pace_so_far(self, order: Order, done: Work, now: MonotonicTime) -> P
 }
 
 // The files that have been opened under this order, and the bytes of them that have been read.
-fn work_done(candidate: Candidate, current: [Reading], sizes: [Int]) -> Work {
+fn work_done(candidate: Candidate, tracker: Tracker, sizes: [Int]) -> Work {
   ranks = candidate.ranking.ranks
+  reached = if tracker.guess is some(file) { Int(ranks[file]) } else { candidate.reached }
   var bytes = 0
   for file, size in sizes {
-    bytes += if ranks[file] <= candidate.reached { size } else { 0 }
+    bytes += if ranks[file] <= reached { size } else { 0 }
   }
 
-  for reading in current {
-    if ranks[reading.file] <= candidate.reached { bytes -= sizes[reading.file] - reading.offset }
+  for reading in tracker.current {
+    if ranks[reading.file] <= reached { bytes -= sizes[reading.file] - reading.offset }
   }
 
-  Work { files: candidate.reached + 1, bytes }
+  Work { files: reached + 1, bytes }
 }
 
 pub data Estimate { time_left: Span, per_file: Span, per_megabyte: Span }
 
-// Returns none before the first sighting, and when no order remains.
+// Returns none until a file is sighted or read further, and when no order remains.
 pub fn Forecast.estimate(self, tracker: Tracker, tree: Survey, now: MonotonicTime) -> Estimate? {
   if @stretch_start is none { return none }
 
   var covered: Estimate? = none
   for candidate in tracker.inference.remaining {
-    done = work_done(candidate, tracker.current, tree.sizes)
+    done = work_done(candidate, tracker, tree.sizes)
     pace = @pace_so_far(candidate.ranking.order, done, now)
     ahead = Work { files: tree.files.size - done.files, bytes: tree.total_bytes - done.bytes }
 

@@ -21,8 +21,11 @@ pub fn Progress.new(take tree: Survey) -> Progress {
 }
 
 pub fn Progress.observe(edit self, sample: Sample, now: MonotonicTime) {
-  before = @tracker.current
+  (before, guess) = (@tracker.current, @tracker.guess)
   @tracker.observe(@tree, sample.files)
+
+  // What was timed until the first sighting may not have been the copy.
+  if @tracker.guess != guess { @forecast = Forecast.new() }
   if @moved_at is none or @tracker.current != before {
     @forecast.note_movement(@tracker, @tree.sizes, now)
     @moved_at = now

@@ -1,6 +1,7 @@
 // These tests play a whole copy, sampled every 10 ms, on a disk where a file costs 2 ms and a
 // megabyte 10 ms.
 import ./orders
+import ./pace { Span }
 import ./process { OpenFile }
 import ./trees { tree_with_sizes }
 
@@ -85,7 +86,7 @@ test "there's no estimate before a sighting, or once no order remains" {
   start = Clock.monotonic()
   var progress = Progress.new(trees.tree_of("a b c d e"))
   var has_estimate = List<Bool>()
-  for second, path in ["a", "e", "c"] {
+  for second, path in ["b", "a", "e", "c"] {
     progress.observe(
       Sample { files: [OpenFile { path: copy path.bytes, offset: 0 }] },
       start + second * 1s,
@@ -93,7 +94,7 @@ test "there's no estimate before a sighting, or once no order remains" {
     has_estimate.push(progress.estimate(start + second * 1s) is not none)
   }
 
-  expect has_estimate == [false, true, false]
+  expect has_estimate == [false, true, true, false]
 }
 
 test "offsets in large files limit what the tiny files ahead can cost" {
@@ -109,4 +110,22 @@ test "the time before the first sample isn't a stall" {
   progress.observe(Sample {}, start + 1m)
   progress.observe(Sample {}, start + 62s)
   expect progress.time_still(start + 63s) == 3s
+}
+
+fn sample_of(path: Str, offset: Int) -> Sample {
+  Sample { files: [OpenFile { path: copy path.bytes, offset }] }
+}
+
+test "a file that was already open is timed, until a sighting shows where the copy is" {
+  start = Clock.monotonic()
+  var progress = Progress.new(tree_with_sizes([("a", 1000), ("b", 0), ("c", 0)]))
+  for second in 0..=10 {
+    progress.observe(sample_of("a", second * 10), start + second * 1s)
+  }
+
+  known = progress.estimate(start + 10s) else panic("the file has been read further")
+  expect 45.0 < known.time_left.low <= 90.0 and progress.census().1.passed == 0
+
+  progress.observe(sample_of("b", 0), start + 11s)
+  expect progress.estimate(start + 11s)?.time_left == Span { low: 0.0, high: none }
 }

@@ -1,9 +1,11 @@
 import ./process { OpenFile, Sample }
 import ./trees { tree_of }
 
-// Sees one of the paths each second, and reports `pause` after the last.
+// Sees nothing open at first, then one of the paths each second, and reports `pause` after the
+// last.
 fn reported(paths: Str, seen: Str, phase: Phase = :running, pause: Duration = 0s) -> Text {
   var now = Clock.monotonic(), progress = Progress.new(tree_of(paths))
+  progress.observe(Sample {}, now)
   for path in seen.split(' ') {
     now += 1s
     progress.observe(Sample { files: [OpenFile { path: copy path.bytes, offset: 40 }] }, now)
@@ -21,8 +23,8 @@ test "a copy whose order has been narrowed down" {
     5 passed, 1 current, 2 pending, 0 unknown
 
     Now        c/1 (40 B of 100 B)
-    Time left  up to 4 s
-    Costs      per file up to 750 ms, per MB up to 7500 s
+    Time left  up to 5 s
+    Costs      per file up to 800 ms, per MB up to 8000 s
     Orders     12 of 24 left after 5 sightings
                by name, depth first
                by name, files before folders

@@ -14,8 +14,10 @@ pub type Tracker {
   pub readonly current: List<Reading> = [],
   pub readonly latest: FileId? = none,  // the file that was sighted last
   pub readonly sightings: Int = 0,
-  // What the first sample found, until there's a sighting. It's none before that sample.
-  found_open: List<Reading>? = none,
+  // Until there's a sighting, the first file to be read further. It may be no part of the copy, so
+  // only the position and the time can rest on it, and never a count.
+  pub readonly guess: FileId? = none,
+  found_open: List<FileId>? = none,  // what the first sample found, or none before that sample
 }
 
 pub fn Tracker.new(tree: Survey) -> Tracker {
@@ -25,18 +27,20 @@ pub fn Tracker.new(tree: Survey) -> Tracker {
 pub fn Tracker.observe(edit self, tree: Survey, sampled: [OpenFile]) {
   open = readings(tree, sampled)
   found_open = @found_open else {
-    (@found_open, @current) = (open, open)
+    (@found_open, @current) = (open.map(reading => reading.file), open)
     return
   }
 
   if open.is_empty() { return }
 
-  // A file that was already open may have been so for hours, as a script in the source folder is.
-  // It's a sighting only if it's read further or closed, and no other file was sighted before that.
-  stirred = found_open.filter(reading => not open.has(reading))
-  opened = open.filter(reading => @offset_in(reading.file) is none)
-  @sight(stirred)
-  @sight(opened)
+  // A file that was already open may have been so for hours, as a script or a list of names is.
+  // Those are read further and closed just as the copy's own file is, so it's never a sighting.
+  @sight(
+    open.filter(reading => not found_open.has(reading.file) and @offset_in(reading.file) is none)
+  )
+  if @sightings == 0 and @guess is none {
+    @guess = open.first_where(reading => reading.offset > (@offset_in(reading.file) else 0))?.file
+  }
 
   // A sample that races with a close has no offset, which mustn't undo an earlier one.
   @current = open.map(reading => {
@@ -49,7 +53,7 @@ fn Tracker.sight(edit self, sighted: [Reading]) {
   @inference.sight(sighted.map(reading => reading.file))
   @latest = last.file
   @sightings += sighted.size
-  @found_open = []
+  @guess = none
 }
 
 fn Tracker.offset_in(self, file: FileId) -> Int? {
@@ -70,7 +74,7 @@ fn readings(tree: Survey, sampled: [OpenFile]) -> List<Reading> {
 
 // The open file that best shows where the copy is.
 pub fn Tracker.position(self) -> Reading? {
-  @current.first_where(reading => @latest == reading.file) else @current.last()
+  @current.first_where(reading => (@latest else @guess) == reading.file) else @current.last()
 }
 
 pub fn Tracker.statuses(self) -> List<Status> {

@@ -28,26 +28,39 @@ fn marks(samples: Str) -> Text {
 }
 
 test marks {
-  ""              => "?????"
-  "b;d"           => "###>."
-  "d;b"           => ".>###"
+  ""                    => "?????"
+  ";b;d"                => "###>."
+  ";d;b"                => ".>###"
 
   // Nothing else is seen after d, so the copy may have died in it.
-  "b;d;;"         => "###>."
+  ";b;d;;"              => "###>."
 
   // A file that's newer than the survey is no sighting.
-  "b;new;d;new"   => "###>."
+  ";b;new;d;new"        => "###>."
 
   // The process has held e open all along, and it's no clue to the order.
-  "e"             => "????>"
-  "e;e;e a;e;e c" => "##>.>"
-  "e a;e c"       => "##>.>"
-  "e;e a;e c;d"   => "###>."
+  "e"                   => "????>"
+  "e;e;e a;e;e c"       => "##>.>"
+  "e;e a;e c;d"         => "###>."
+
+  // Nor is it one when it's read further, closed, or missed by one sample.
+  "e@1;e@2;e@3"         => "????>"
+  "e@1;e@2;e@3 a;e@4 c" => "##>.>"
+  "e;a;c"               => "##>.."
+  "e;e a;b;e c"         => "##>.>"
+
+  // Either of the two may be the one that's held.
+  "e a;e c"             => "??>?>"
 }
 
-test "a file that was already open is sighted once it's read further" {
-  expect tracked("c@5;c@5").sightings == 0
-  expect tracked("c@5;c@6;c@7").sightings == 1
+test "a file that was already open and is read further is only a guess at the position" {
+  expect tracked("c@5;c@5").sightings == 0 and tracked("c@5;c@5").guess is none
+  read_further = tracked("c@5 e;c@6 e;c@7 e")
+  expect read_further.sightings == 0 and read_further.position() == Reading { file: 2, offset: 7 }
+  expect tracked("c@5;c@6;d").guess is none
+}
+
+test "a file is sighted once, however many samples have it" {
   expect tracked(";c;c;;c").sightings == 1
 }
 
