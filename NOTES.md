@@ -36,6 +36,7 @@
   or a list of names. If it's read further, the time left is worked out from it until the first
   sighting, and the costs are then learned afresh.
 - Files that first appear in the same sample don't contradict each other.
+- The files that were sighted last stay current until another is, since the copy may have died in one.
 - When the process ends, the counts stay as they were last seen, since it may have failed.
 - The report warns after 5 s with no new file or offset, and while a descendant won't show its files.
 - Alphabetical order ignores case and punctuation, as en_US does for ASCII names. Other characters

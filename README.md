@@ -43,7 +43,7 @@ descendants have open. A newly opened file is a *sighting*. It tests 24 walking 
 
 | A file is | If |
 |-|-|
-| current | it was open when any file was last seen open |
+| current | it was open when any file was last seen open, or it was the last to be sighted |
 | passed | it was sighted earlier, or every remaining order puts it before a sighted file |
 | pending | every remaining order puts it after all the sighted files |
 | unknown | the orders disagree, none remains, or nothing has been sighted yet |

@@ -9,14 +9,15 @@ pub data Reading { file: FileId, offset: Int }
 
 pub type Tracker {
   pub readonly inference: Inference,
-  // From the latest sample that had any. A copy that dies in the middle of a file closes it too, so
-  // a file stays current until another is seen.
+  // The files of the latest sample that had any, after those of `newest` that it lacked.
   pub readonly current: List<Reading> = [],
-  pub readonly latest: FileId? = none,  // the file that was sighted last
   pub readonly sightings: Int = 0,
   // Until there's a sighting, the first file to be read further. It may be no part of the copy, so
   // only the position and the time can rest on it, and never a count.
   pub readonly guess: FileId? = none,
+  // The files that were sighted last, or until then those of the first sample. A copy that dies in
+  // the middle of a file closes it too, so they stay current until another is sighted.
+  newest: List<FileId> = [],
   found_open: List<FileId>? = none,  // what the first sample found, or none before that sample
 }
 
@@ -26,8 +27,9 @@ pub fn Tracker.new(tree: Survey) -> Tracker {
 
 pub fn Tracker.observe(edit self, tree: Survey, sampled: [OpenFile]) {
   open = readings(tree, sampled)
+  files = open.map(reading => reading.file)
   found_open = @found_open else {
-    (@found_open, @current) = (open.map(reading => reading.file), open)
+    (@found_open, @newest, @current) = (files, files, open)
     return
   }
 
@@ -35,23 +37,23 @@ pub fn Tracker.observe(edit self, tree: Survey, sampled: [OpenFile]) {
 
   // A file that was already open may have been so for hours, as a script or a list of names is.
   // Those are read further and closed just as the copy's own file is, so it's never a sighting.
-  @sight(
-    open.filter(reading => not found_open.has(reading.file) and @offset_in(reading.file) is none)
-  )
+  @sight(files.filter(file => not found_open.has(file) and @offset_in(file) is none))
   if @sightings == 0 and @guess is none {
     @guess = open.first_where(reading => reading.offset > (@offset_in(reading.file) else 0))?.file
   }
 
+  closed = @current.filter(reading => @newest.has(reading.file) and not files.has(reading.file))
+
   // A sample that races with a close has no offset, which mustn't undo an earlier one.
-  @current = open.map(reading => {
+  @current = closed + open.map(reading => {
     Reading { ..reading, offset: max(reading.offset, @offset_in(reading.file) else 0) }
   })
 }
 
-fn Tracker.sight(edit self, sighted: [Reading]) {
-  last = sighted.last() else return
-  @inference.sight(sighted.map(reading => reading.file))
-  @latest = last.file
+fn Tracker.sight(edit self, sighted: [FileId]) {
+  if sighted.is_empty() { return }
+  @inference.sight(sighted)
+  @newest = sighted
   @sightings += sighted.size
   @guess = none
 }
@@ -72,9 +74,10 @@ fn readings(tree: Survey, sampled: [OpenFile]) -> List<Reading> {
   offsets.map((file, offset) => Reading { file, offset })
 }
 
-// The open file that best shows where the copy is.
+// The current file that best shows where the copy is. Of the newest, one that's still open is last.
 pub fn Tracker.position(self) -> Reading? {
-  @current.first_where(reading => (@latest else @guess) == reading.file) else @current.last()
+  guessed = @current.first_where(reading => @guess == reading.file)
+  guessed else @current.last_where(reading => @newest.has(reading.file))
 }
 
 pub fn Tracker.statuses(self) -> List<Status> {

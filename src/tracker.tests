@@ -1,4 +1,4 @@
-import ./trees { tree_of }
+import ./trees { SmallPath, generated_tree, tree_of }
 
 // Semicolons part the samples, and a@5 is the file a at offset 5.
 fn tracked(samples: Str) -> Tracker {
@@ -35,6 +35,11 @@ test marks {
   // Nothing else is seen after d, so the copy may have died in it.
   ";b;d;;"              => "###>."
 
+  // That's so even if a script lives on, and holds another file open.
+  "e;e a;e c;e;e"       => "##>.>"
+  "e c;e"               => "??>?>"
+  ";a;a c;a"            => ">#>.."
+
   // A file that's newer than the survey is no sighting.
   ";b;new;d;new"        => "###>."
 
@@ -69,4 +74,61 @@ test "an offset never goes back, or past the surveyed size" {
   expect tracked("a@500 a@7").current == [Reading { file: 0, offset: 100 }]
 }
 
-expect tracked("e;a e").position() == Reading { file: 0, offset: 0 }
+fn position_after(samples: Str) -> Reading? { tracked(samples).position() }
+
+test position_after {
+  ";"           => none
+  "e;a e"       => Reading { file: 0, offset: 0 }
+  "e;e a@5;e@9" => Reading { file: 0, offset: 5 }
+  ";a b;a@5"    => Reading { file: 0, offset: 5 }
+}
+
+// One sample of a copy that moves on by `advance` files. It may catch the file that the copy is in,
+// and the one before it. `held_offset` is how far a script has been read, if the sample has it.
+data Step { advance: Advance, has_file: Bool, has_previous: Bool, offset: u8, held_offset: u8? }
+
+type Advance = Int where 0 <= it <= 2
+
+test "a copy in a known order is never misreported, whichever file is held open beside it" (
+  paths: List<SmallPath>,
+  order: u8,
+  held_choice: u8,
+  steps: List<Step>,
+) {
+  tree = generated_tree(paths)
+  if tree.files.is_empty() { return }
+  truth = orders.rank_known_orders(tree)[Int(order) % 24]
+  visits = List.filled_by(tree.files.size, file => file).sorted_by(file => truth.ranks[file])
+  held = Int(held_choice) % tree.files.size
+  var tracker = Tracker.new(tree), at = 0, found_open = List<FileId>(), farthest: FileId? = none
+  for number, step in steps {
+    previous = at
+    at = min(at + step.advance, visits.size - 1)
+    var open = List<(FileId, u8)>()
+    if step.held_offset is not none or number == 0 { open.push((held, step.held_offset else 0)) }
+    if step.has_previous and at > previous { open.push((visits[at - 1], step.offset)) }
+    if step.has_file { open.push((visits[at], step.offset)) }
+
+    for (file, _) in open {
+      if number == 0 { found_open.push(file) } else if not found_open.has(file) { farthest = file }
+    }
+
+    tracker.observe(tree, open.map(((file, offset)) => OpenFile {
+      path: tree.path_of(file),
+      offset,
+    }))
+
+    expect tracker.inference.remaining.any(candidate => candidate.ranking.order == truth.order)
+    statuses = tracker.statuses()
+    for file, status in statuses {
+      if status == :passed { expect truth.ranks[file] < at }
+      if open.any(each => each.0 == file) { expect status == :current }
+    }
+
+    // A tracker that ignored every sample would meet the rules above.
+    if farthest is some(file) {
+      expect statuses[file] == :current and tracker.inference.seen[file]
+      expect tracker.current.size <= 2 + found_open.size
+    }
+  }
+}
