@@ -31,7 +31,8 @@
 - A file whose real path is over 4 kB is counted, but is never sighted.
 - A survey that takes over 5 s logs how many names it has found.
 - Open files are matched by their real paths, so give the source as the process reaches it, and not
-  through another mount of the same disk. Files that are open for writing are ignored.
+  through another mount of the same disk. Files that are open for writing are ignored, and so is one
+  that has changed since the tool attached and is closed too soon to tell.
 - A file that's open in the first sample is current, but is never a sighting, since it may be a script
   or a list of names. If it's read further, the time left is worked out from it until the first
   sighting, and the costs are then learned afresh.

@@ -1,12 +1,12 @@
 // Samples, through /proc, which files a process and its descendants have open. The process is never
 // stopped or traced, so it may open, close and exit between any two of these reads.
 import io
-import system
+import system { FileTime }
 
 pub type Pid = Int where it >= 1
 
 // `started` tells it from a later process that's given the same id.
-pub data Watched { pid: Pid, name: Text, started: Int }
+pub data Watched { pid: Pid, name: Text, started: Int, attached_at: FileTime }
 
 // `path` is below the source folder, and `offset` is how far the file has been read.
 pub data OpenFile { path: List<u8>, offset: Int }
@@ -26,8 +26,15 @@ pub AttachError is Shown {
 }
 
 pub fn attach(pid: Pid) -> Watched {
-  watched = identify(pid) else fail AttachError.no_such_process(pid)
-  _ = open_files(pid, "/") catch e {
+  stat = identify(pid) else fail AttachError.no_such_process(pid)
+  watched = Watched {
+    pid,
+    name: stat.name,
+    started: stat.started,
+    attached_at: FileTime.of(Clock.now()),
+  }
+
+  _ = watched.open_files(pid, "/") catch e {
     if identify(pid) is none { fail AttachError.no_such_process(pid) }
     if e.reason is :denied { fail AttachError.hidden(pid) }
     fail e
@@ -42,7 +49,7 @@ pub fn Watched.sample(self, folder: [u8]) -> Sample? {
   var sample = Sample {}, waiting: List<Pid> = [@pid]
   while waiting.pop() is some(pid) {
     {
-      sample.files.append(open_files(pid, prefix))
+      sample.files.append(@open_files(pid, prefix))
       waiting.append(children_of(pid))
     } catch _ {
       // A process that's exiting refuses too, but has nothing left to show.
@@ -55,23 +62,46 @@ pub fn Watched.sample(self, folder: [u8]) -> Sample? {
   if identify(@pid)?.started == @started { sample } else { none }
 }
 
-fn open_files(pid: Pid, prefix: [u8]) -> List<OpenFile> {
-  io.list_names("/proc/{pid}/fd").filter_map(descriptor => open_file(pid, descriptor, prefix))
+fn Watched.open_files(self, pid: Pid, prefix: [u8]) -> List<OpenFile> {
+  io.list_names("/proc/{pid}/fd").filter_map(descriptor => @open_file(pid, descriptor, prefix))
 }
 
-fn open_file(pid: Pid, descriptor: Str, prefix: [u8]) -> OpenFile? {
+// The descriptor may be closed, or stand for another file, by the time of each read. So its details
+// are read both before and after its target.
+fn Watched.open_file(self, pid: Pid, descriptor: Str, prefix: [u8]) -> OpenFile? {
+  before = details_of(pid, descriptor)
+  if is_for_writing(before) { return none }
   target = try target_of(pid, descriptor)
   path = try target.strip_prefix(prefix)
+  after = details_of(pid, descriptor)
+  if is_for_writing(after) { return none }
 
-  // A tiny file is often closed before its details can be read, but it was open all the same.
-  info = read_if_there("/proc/{pid}/fdinfo/{descriptor}") else return OpenFile { path, offset: 0 }
+  // Old kernels show no inode, so the target is compared too.
+  if before is some(first)
+      and after is some(second)
+      and first.inode == second.inode
+      and target_of(pid, descriptor) == target {
+    return OpenFile { path, offset: second.offset }
+  }
+
+  // A tiny file is often closed before its details can be read, but it was open all the same. So is
+  // a log that's opened for each line, which only its time of change tells apart.
+  stat = io.stat(system.any_path(system.decode_file_name(target))) catch _ { none }
+  if (try stat).modified >= @attached_at { none } else { OpenFile { path, offset: 0 } }
+}
+
+data Details { flags: Int, offset: Int, inode: Int? }
+
+// Returns none for a descriptor that has been closed.
+fn details_of(pid: Pid, descriptor: Str) -> Details? {
+  info = try read_if_there("/proc/{pid}/fdinfo/{descriptor}")
   flags = info_field(info, "flags:", 8) else fail io.error("/proc/{pid}/fdinfo", :invalid)
-  if (flags & access_mode) != read_only { return none }
-
-  // By now the descriptor may stand for the next file, and the offset be that one's.
-  if target_of(pid, descriptor) != target { return OpenFile { path, offset: 0 } }
   offset = info_field(info, "pos:", 10) else fail io.error("/proc/{pid}/fdinfo", :invalid)
-  OpenFile { path, offset }
+  Details { flags, offset, inode: info_field(info, "ino:", 10) }
+}
+
+fn is_for_writing(details: Details?) -> Bool {
+  details is some(known) and (known.flags & access_mode) != read_only
 }
 
 const access_mode = 3  // O_ACCMODE
@@ -106,11 +136,10 @@ fn children_of(pid: Pid) -> List<Pid> {
 }
 
 // Returns none unless the process is running.
-fn identify(pid: Pid) -> Watched? {
+fn identify(pid: Pid) -> ProcessStat? {
   line = try read_if_there("/proc/{pid}/stat")
   stat = parse_stat(line) else fail io.error("/proc/{pid}/stat", :invalid)
-  if (stat.flags & exiting) != 0 { return none }
-  Watched { pid, name: stat.name, started: stat.started }
+  if (stat.flags & exiting) != 0 { none } else { stat }
 }
 
 data ProcessStat { name: Text, flags: Int, started: Int }

@@ -31,6 +31,18 @@ test "a file that's closed in the middle of a sample was still seen" {
   expect sampled(attach(7), "/in") == "a@0"
 }
 
+test "a log that's closed in the middle of a sample isn't taken for a file that was read" {
+  start_process(7)
+  watched = attach(7)
+  Fs.time += 1_000_000_000_000
+  io.save("/in/a", "copied b/c\n")
+  open_in(7, 3, "/in/a", offset: 9)
+  expect sampled(watched, "/in") == "a@9"  // A file that changes can still be copied.
+
+  io.remove("/proc/7/fdinfo/3")
+  expect sampled(watched, "/in") == ""
+}
+
 test "descendants are sampled, and one that has gone is no failure" {
   for pid in [7, 8, 10] { start_process(pid) }
   io.save("/proc/7/task/7/children", "8 9 ")
