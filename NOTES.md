@@ -9,6 +9,11 @@
 - **What if the copy follows symbolic links, as `cp -L` does?** A link's target in the tree then looks
   like a sighting of that target. The counts may jump ahead, until the next sighting drops the order.
   The copy is assumed not to follow links.
+- **What if the process reads a file of the source for its own ends, after the tool has attached?**
+  Nothing in /proc tells a list of names or a settings file from one that's being copied. It's a
+  sighting, as a link's target is, so the counts may jump ahead and the true order be dropped. Three
+  kinds are told apart: a file that's open in the first sample, one that's being written, and a
+  shell's script, except for some microseconds while the shell starts.
 
 ## Rules that must always hold
 1. An order that a sighting contradicts is dropped for good, and no other order is.
@@ -36,6 +41,8 @@
 - A file that's open in the first sample is current, but is never a sighting, since it may be a script
   or a list of names. If it's read further, the time left is worked out from it until the first
   sighting, and the costs are then learned afresh.
+- A script that sh, ash, bash, dash, ksh, mksh or zsh has been seen running is never current or
+  sighted, even when the copy reaches it.
 - Files that first appear in the same sample don't contradict each other.
 - The files that were sighted last stay current until another is, since the copy may have died in one.
 - When the process ends, the counts stay as they were last seen, since it may have failed.

@@ -28,7 +28,7 @@ const sample_interval = 10ms
 const longest_wait_for_first_report = 1s
 
 // Reports until the process ends, or the time limit is reached.
-fn watch(watched: Watched, folder: [u8], take progress: Progress, options: Options) {
+fn watch(take watched: Watched, folder: [u8], take progress: Progress, options: Options) {
   title = "{name_text(watched.name)} ({watched.pid}) in {name_text(folder)}"
   start = Clock.monotonic()
   var display = Display.new()

@@ -5,8 +5,15 @@ import system { FileTime }
 
 pub type Pid = Int where it >= 1
 
-// `started` tells it from a later process that's given the same id.
-pub data Watched { pid: Pid, name: Text, started: Int, attached_at: FileTime }
+// `started` tells it from a later process that's given the same id. `scripts` has the files that a
+// shell has been seen running, which a child also holds for a moment after it's forked.
+pub data Watched {
+  pid: Pid,
+  name: Text,
+  started: Int,
+  attached_at: FileTime,
+  scripts: Set<List<u8>> = Set(),
+}
 
 // `path` is below the source folder, and `offset` is how far the file has been read.
 pub data OpenFile { path: List<u8>, offset: Int }
@@ -27,7 +34,7 @@ pub AttachError is Shown {
 
 pub fn attach(pid: Pid) -> Watched {
   stat = identify(pid) else fail AttachError.no_such_process(pid)
-  watched = Watched {
+  var watched = Watched {
     pid,
     name: stat.name,
     started: stat.started,
@@ -44,7 +51,7 @@ pub fn attach(pid: Pid) -> Watched {
 }
 
 // Returns the files below `folder`, which is a real path, or none if the process has ended.
-pub fn Watched.sample(self, folder: [u8]) -> Sample? {
+pub fn Watched.sample(edit self, folder: [u8]) -> Sample? {
   prefix = concat([folder.strip_suffix("/") else folder, "/"])
   var sample = Sample {}, waiting: List<Pid> = [@pid]
   while waiting.pop() is some(pid) {
@@ -62,17 +69,18 @@ pub fn Watched.sample(self, folder: [u8]) -> Sample? {
   if identify(@pid)?.started == @started { sample } else { none }
 }
 
-fn Watched.open_files(self, pid: Pid, prefix: [u8]) -> List<OpenFile> {
+fn Watched.open_files(edit self, pid: Pid, prefix: [u8]) -> List<OpenFile> {
   io.list_names("/proc/{pid}/fd").filter_map(descriptor => @open_file(pid, descriptor, prefix))
 }
 
 // The descriptor may be closed, or stand for another file, by the time of each read. So its details
 // are read both before and after its target.
-fn Watched.open_file(self, pid: Pid, descriptor: Str, prefix: [u8]) -> OpenFile? {
+fn Watched.open_file(edit self, pid: Pid, descriptor: Str, prefix: [u8]) -> OpenFile? {
   before = details_of(pid, descriptor)
   if is_for_writing(before) { return none }
   target = try target_of(pid, descriptor)
   path = try target.strip_prefix(prefix)
+  if @scripts.has(target) { return none }
   after = details_of(pid, descriptor)
   if is_for_writing(after) { return none }
 
@@ -81,7 +89,9 @@ fn Watched.open_file(self, pid: Pid, descriptor: Str, prefix: [u8]) -> OpenFile?
       and after is some(second)
       and first.inode == second.inode
       and target_of(pid, descriptor) == target {
-    return OpenFile { path, offset: second.offset }
+    if not is_script(pid, descriptor, second) { return OpenFile { path, offset: second.offset } }
+    @scripts.add(target)
+    return none
   }
 
   // A tiny file is often closed before its details can be read, but it was open all the same. So is
@@ -104,9 +114,21 @@ fn is_for_writing(details: Details?) -> Bool {
   details is some(known) and (known.flags & access_mode) != read_only
 }
 
-const access_mode = 3  // O_ACCMODE
-const read_only = 0    // O_RDONLY
-const exiting = 4      // PF_EXITING
+const shells: List<Text> = ["sh", "ash", "bash", "dash", "ksh", "mksh", "zsh"]
+
+// A shell leaves the descriptors 0 to 9 to its script. It keeps the script itself on a higher one,
+// which its commands don't inherit.
+fn is_script(pid: Pid, descriptor: Str, details: Details) -> Bool {
+  if descriptor.size < 2 or (details.flags & close_on_exec) == 0 { return false }
+  command = read_if_there("/proc/{pid}/cmdline") else return false
+  program = command.cut(0).0
+  shells.any(shell => program == shell.bytes or program.ends_with("/{shell}"))
+}
+
+const close_on_exec = 0x80000  // O_CLOEXEC
+const access_mode = 3          // O_ACCMODE
+const read_only = 0            // O_RDONLY
+const exiting = 4              // PF_EXITING
 
 // Returns none for a descriptor that has been closed, and for one with no path, such as a pipe.
 fn target_of(pid: Pid, descriptor: Str) -> List<u8>? {

@@ -9,7 +9,7 @@ fn disk_with_files() -> FakeDisk {
 
 with Fs, Disk, FileInfo, FileControl = disk_with_files()
 
-fn sampled(watched: Watched, folder: Str) -> Text {
+fn sampled(take watched: Watched, folder: Str) -> Text {
   sample = watched.sample(folder) else return "ended"
   sample.files.map(file => "{file.path.utf8_lossy()}@{file.offset}").join(" ")
 }
@@ -41,6 +41,37 @@ test "a log that's closed in the middle of a sample isn't taken for a file that 
 
   io.remove("/proc/7/fdinfo/3")
   expect sampled(watched, "/in") == ""
+}
+
+// What's sampled of a program that has /in/a open on this descriptor.
+fn held_by(program: Str, descriptor: Int, flags: Str) -> Text {
+  start_process(7)
+  io.save("/proc/7/cmdline", "{program}\u{0}a\u{0}")
+  open_in(7, descriptor, "/in/a", flags: flags)
+  sampled(attach(7), "/in")
+}
+
+test held_by {
+  "bash", 255, "02100000"    => ""
+  "/bin/sh", 10, "02100000"  => ""
+
+  // The script itself opened these.
+  "bash", 3, "02100000"      => "a@0"
+  "bash", 10, "0100000"      => "a@0"
+
+  "tar", 10, "02100000"      => "a@0"
+  "/bin/ssh", 10, "02100000" => "a@0"
+}
+
+test "a script is still left out while a child that has stopped being a shell holds it" {
+  for pid in [7, 8] {
+    start_process(pid)
+    open_in(pid, 10, "/in/a", flags: "02100000")
+  }
+
+  io.save("/proc/7/cmdline", "sh\u{0}a\u{0}")
+  io.save("/proc/7/task/7/children", "8 ")
+  expect attach(7).sample("/in") == Sample {}
 }
 
 test "descendants are sampled, and one that has gone is no failure" {

@@ -5,6 +5,7 @@ own ends. Each reads the files of src/a, src/b and src/c in path order.
 import os
 import re
 import shutil
+import signal
 import subprocess
 import time
 from pathlib import Path
@@ -25,21 +26,25 @@ def reports():
     return re.split(r"^\S+ \(\d+\) in .*\n", Path("reports").read_text(), flags=re.M)[1:]
 
 
-def watch(command, pauses):
+def watch(command, pauses, misses_start=False):
     """The command prints a line at each of its pauses, and goes on when it's sent one. The tool
     attaches in the first. Returns a report from each pause, and the last report.
+
+    With `misses_start`, the tool takes no sample between the first two pauses. For some microseconds
+    as it starts, a shell has its script open like any other file (see NOTES.md).
     """
     copy = subprocess.Popen(command, stdin=subprocess.PIPE, stdout=subprocess.PIPE, bufsize=0)
     tool = None
     try:
         shown = []
-        for _ in range(pauses):
+        for pause in range(pauses):
             assert copy.stdout.readline(), "the command ended early"
             if tool is None:
                 with open("reports", "w") as output:
                     tool = subprocess.Popen(
                         [os.environ["PROGRAM"], str(copy.pid), "src", "--every", "10ms"],
                         stdout=output)
+            tool.send_signal(signal.SIGCONT)
 
             # The next report may rest on an earlier sample, and the newest may be half written.
             wanted = len(reports()) + 1
@@ -47,6 +52,8 @@ def watch(command, pauses):
                 assert tool.poll() is None, "the tool ended early"
                 time.sleep(0.01)
             shown.append(reports()[wanted])
+            if misses_start and pause == 0:
+                tool.send_signal(signal.SIGSTOP)
             copy.stdin.write(b"\n")
 
         assert copy.wait(60) == 0 and tool.wait(30) == 0
@@ -55,6 +62,64 @@ def watch(command, pauses):
         copy.kill()
         if tool:
             tool.kill()
+
+
+def check_nothing_passed(report):
+    assert "\n0 passed, " in report and "24 of 24 left after 0 sightings" in report, report
+    assert "finished" not in report, report
+
+
+def check_at(path, paths, report):
+    """The copy is in this file, and each earlier one has been seen."""
+    assert re.search(rf"^(Now|Last seen) +{path} ", report, re.M), report
+    assert "none fits" not in report, report
+    assert f"\n{paths.index(path)} passed, " in report, report
+    finished = re.search(r"^  ✓ finished (.*)", report, re.M)
+    earlier = [f"{folder}/" for folder in "abc" if folder < path[0]]
+    assert (finished[1].split() if finished else []) == earlier, report
+
+
+PAUSE = "echo; read go\n"
+
+
+def reading(paths):
+    return "".join(f"{{ {PAUSE} }} 3< src/{path}\n" for path in paths)
+
+
+def script_is_no_sighting(shell, starts_late):
+    """The script pauses twice before it copies. It may only start once the tool has attached."""
+    paths = make_source({"tools/restore.sh": ""})
+    Path("src/tools/restore.sh").write_text(PAUSE * 2 + reading(paths))
+    command = [shell, "src/tools/restore.sh"]
+    if starts_late:
+        command = ["sh", "-c", PAUSE + " ".join(command)]
+
+    idle = 3 if starts_late else 2
+    shown, _ = watch(command, pauses=idle + len(paths), misses_start=starts_late)
+    for report in shown[:idle]:
+        check_nothing_passed(report)
+    for path, report in zip(paths, shown[idle:]):
+        check_at(path, paths, report)
+
+
+def copy_dies_and_script_lives_on(shell):
+    paths = make_source({"restore.sh": ""})
+    Path("src/restore.sh").write_text(PAUSE + reading(paths[:8]) + PAUSE)
+    shown, last = watch([shell, "src/restore.sh"], pauses=10)
+    check_at("b/4", paths, shown[-1])
+    check_at("b/4", paths, last)
+
+
+def list_of_names_is_no_sighting():
+    """The list is read past its heading before the first file, and outlives a copy that dies."""
+    paths = make_source({"tools/names": ""})
+    Path("src/tools/names").write_text("heading\n" + "".join(f"{path}\n" for path in paths[:8]))
+    script = f"""exec 4< src/tools/names; {PAUSE} read heading <&4; {PAUSE}
+                 while read path <&4; do {reading(["$path"])} done; {PAUSE}"""
+    shown, last = watch(["sh", "-c", script], pauses=11)
+    check_nothing_passed(shown[1])
+    for path, report in zip(paths[:8] + ["b/4", "b/4"], shown[2:] + [last]):
+        check_at(path, paths, report)
 
 
 LOGGER = """
@@ -76,4 +141,9 @@ def log_is_no_sighting():
     assert not any("restore.log" in report for report in reports())
 
 
+for shell in ["sh", "bash"]:
+    script_is_no_sighting(shell, starts_late=False)
+    script_is_no_sighting(shell, starts_late=True)
+    copy_dies_and_script_lives_on(shell)
+list_of_names_is_no_sighting()
 log_is_no_sighting()
