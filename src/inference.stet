@@ -20,7 +20,7 @@ spec fn is_up_to_date(candidate: Candidate, seen: [Bool]) -> Bool {
 }
 
 // The order visits this file before one that has been seen.
-spec fn puts_behind(ranks: [u32], seen: [Bool], file: Int) -> Bool {
+pub spec fn puts_behind(ranks: [u32], seen: [Bool], file: Int) -> Bool {
   0 <= file < ranks.size
     and any other in 0..min(seen.size, ranks.size) { seen[other] and ranks[file] < ranks[other] }
 }
@@ -42,6 +42,10 @@ spec fn uncontradicted(candidates: [Candidate], seen: [Bool], sighted: [FileId])
 
 spec fn rankings_of(candidates: [Candidate]) -> [Ranking] {
   candidates.map(candidate => candidate.ranking)
+}
+
+pub spec fn Inference.has_order(self, ranking: Ranking) -> Bool {
+  any candidate in @remaining { candidate.ranking == ranking }
 }
 
 pub fn Inference.new(take rankings: List<Ranking>, file_count: Size) -> Inference {

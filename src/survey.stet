@@ -101,6 +101,8 @@ fn joined(path: [u8], name: [u8]) -> List<u8> {
 pub fn Survey.find(self, path: [u8]) -> FileId? { @top.find(@files, path) }
 
 fn Folder.find(self, files: [Label], path: [u8]) -> FileId? {
+  claim if result is some(file) { file < files.size }
+
   (name, rest) = path.cut('/')
   if rest is some(below) {
     subfolder = try @subfolders.get(@subfolders.partition_point(each => each.label.name[..] < name))

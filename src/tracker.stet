@@ -1,6 +1,6 @@
 // Turns samples of open files into sightings.
-import ./inference { Inference, Status }
-import ./orders
+import ./inference { Inference, Status, puts_behind }
+import ./orders { Ranking }
 import ./process { OpenFile }
 import ./survey { FileId, Survey }
 
@@ -20,12 +20,77 @@ pub type Tracker {
   newest: List<FileId> = [],
   found_open: List<FileId>? = none,  // what the first sample found, or none before that sample
 }
+  claim every reading in @current { reading.file < @inference.seen.size }
+  claim every file in @newest { has_file(@current, file) }
+  claim if @found_open is none { @current.is_empty() }
+
+spec fn has_file(open: [Reading], file: Int) -> Bool {
+  any reading in open { reading.file == file }
+}
+
+// The sample has this surveyed file.
+spec fn shows(tree: Survey, sampled: [OpenFile], file: Int) -> Bool {
+  any open in sampled { tree.find(open.path) is some(found) and found == file }
+}
+
+spec fn Tracker.was_found_open(self, file: FileId) -> Bool {
+  @found_open is some(files) and files.has(file)
+}
+
+// The sample has this file newly open, and the first sample didn't have it.
+spec fn Tracker.sights(self, tree: Survey, sampled: [OpenFile], file: FileId) -> Bool {
+  shows(tree, sampled, file)
+    and @found_open is not none
+    and not @was_found_open(file)
+    and not has_file(@current, file)
+}
 
 pub fn Tracker.new(tree: Survey) -> Tracker {
   Tracker { inference: Inference.new(orders.rank_known_orders(tree), tree.files.size) }
 }
 
 pub fn Tracker.observe(edit self, tree: Survey, sampled: [OpenFile]) {
+  proved require tree.files.size == @inference.seen.size
+  claim @inference.seen.size == old @inference.seen.size
+
+  spec file_count = tree.files.size
+  spec before = old self
+  claim every file in 0..file_count {
+    @inference.seen[file] == (before.inference.seen[file] or before.sights(tree, sampled, file))
+  }
+
+  // Exactly the orders that a sighting contradicts are dropped.
+  claim every ranking: Ranking {
+    @inference.has_order(ranking)
+      == (before.inference.has_order(ranking) and every file in 0..file_count {
+        not (before.sights(tree, sampled, file)
+          and puts_behind(ranking.ranks, before.inference.seen, file))
+      })
+  }
+
+  // Each open file is current, and so is each that was sighted last.
+  claim every file in 0..file_count {
+    if shows(tree, sampled, file) { has_file(@current, file) }
+  }
+
+  claim every file in 0..file_count {
+    if before.sights(tree, sampled, file) { @newest.has(file) }
+  }
+
+  claim before.found_open is none
+    or @newest == before.newest
+    or any file in 0..file_count { before.sights(tree, sampled, file) }
+
+  claim @found_open is not none
+  claim every file in 0..file_count {
+    @was_found_open(file)
+      == if before.found_open is none {
+        shows(tree, sampled, file)
+      } else {
+        before.was_found_open(file)
+      }
+  }
+
   open = readings(tree, sampled)
   files = open.map(reading => reading.file)
   found_open = @found_open else {
@@ -37,33 +102,38 @@ pub fn Tracker.observe(edit self, tree: Survey, sampled: [OpenFile]) {
 
   // A file that was already open may have been so for hours, as a script or a list of names is.
   // Those are read further and closed just as the copy's own file is, so it's never a sighting.
-  @sight(files.filter(file => not found_open.has(file) and @offset_in(file) is none))
-  if @sightings == 0 and @guess is none {
-    @guess = open.first_where(reading => reading.offset > (@offset_in(reading.file) else 0))?.file
+  sighted = files.filter(file => not found_open.has(file) and offset_in(@current, file) is none)
+  if not sighted.is_empty() {
+    @inference.sight(sighted)
+    @sightings += sighted.size
+    (@newest, @guess) = (sighted, none)
+  } else if @sightings == 0 and @guess is none {
+    @guess =
+      open.first_where(reading => reading.offset > (offset_in(@current, reading.file) else 0))?.file
   }
 
   closed = @current.filter(reading => @newest.has(reading.file) and not files.has(reading.file))
 
   // A sample that races with a close has no offset, which mustn't undo an earlier one.
   @current = closed + open.map(reading => {
-    Reading { ..reading, offset: max(reading.offset, @offset_in(reading.file) else 0) }
+    Reading { ..reading, offset: max(reading.offset, offset_in(@current, reading.file) else 0) }
   })
 }
 
-fn Tracker.sight(edit self, sighted: [FileId]) {
-  if sighted.is_empty() { return }
-  @inference.sight(sighted)
-  @newest = sighted
-  @sightings += sighted.size
-  @guess = none
-}
-
-fn Tracker.offset_in(self, file: FileId) -> Int? {
-  @current.first_where(reading => reading.file == file)?.offset
+fn offset_in(open: [Reading], file: FileId) -> Int? {
+  open.first_where(reading => reading.file == file)?.offset
 }
 
 // Leaves out folders and files that are newer than the survey, and has each file once.
 fn readings(tree: Survey, sampled: [OpenFile]) -> List<Reading> {
+  claim every reading in result {
+    reading.file < tree.files.size and shows(tree, sampled, reading.file)
+  }
+
+  claim every file in 0..tree.files.size {
+    if shows(tree, sampled, file) { has_file(result, file) }
+  }
+
   var offsets = Map<FileId, Int>()
   for open in sampled {
     file = tree.find(open.path) else continue
