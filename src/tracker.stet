@@ -1,7 +1,9 @@
 // Turns samples of open files into sightings.
+part tracker_harm
+
 import ./inference { Inference, Status, puts_behind }
 import ./orders { Ranking }
-import ./process { OpenFile }
+import ./process { OpenFile, Sample }
 import ./survey { FileId, Survey }
 
 // A surveyed file that's open, and how many of its surveyed bytes have been read.
