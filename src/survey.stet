@@ -12,13 +12,25 @@ pub data Label { name: List<u8>, inode: Int, listed_at: Size }
 
 // The folder's own files are `first_file..own_files_end`, and those of its subfolders follow, up to
 // `files_end`. Its own files and its subfolders are each sorted by name.
-pub data Folder {
-  label: Label,
-  first_file: FileId,
-  own_files_end: FileId,
-  files_end: FileId,
-  subfolders: List<Folder>,
-  unreadable_folders: Size,  // this one and those below it
+pub type Folder {
+  pub readonly label: Label,
+  pub readonly first_file: FileId,
+  pub readonly own_files_end: FileId,
+  pub readonly files_end: FileId,
+  pub readonly subfolders: List<Folder>,
+  pub readonly unreadable_folders: Size,  // this one and those below it
+}
+  claim @first_file <= @own_files_end <= @files_end
+  claim fill(@subfolders, @own_files_end, @files_end)
+  claim every subfolder in @subfolders { subfolder.unreadable_folders <= @unreadable_folders }
+
+// The folders have the files `start..end` between them, with no gap and no overlap.
+spec fn fill(folders: [Folder], start: Int, end: Int) -> Bool {
+  end == (folders.last()?.files_end else start)
+    and (every folder in folders { start <= folder.first_file and folder.files_end <= end })
+    and every at in 0..folders.size {
+      folders[at].first_file == if at == 0 { start } else { folders[at - 1].files_end }
+    }
 }
 
 pub type Survey {
@@ -27,6 +39,7 @@ pub type Survey {
   pub readonly sizes: List<Int>,  // apart from `files`, since every estimate runs through them
   pub readonly total_bytes: Int,
 }
+  claim @top.first_file == 0 and @top.files_end == @files.size
 
 // Sparse files can add up to more than an Int holds.
 pub data TooManyBytes {}
@@ -52,6 +65,10 @@ fn Found.add_folder(
   take label: Label,
   list: fn([u8]) -> List<Entry>?,
 ) -> Folder {
+  claim if succeeds {
+    result.first_file == old @files.size and result.files_end == @files.size
+  }
+
   listing = list(path)
   var unreadable_folders = if listing is none { 1 } else { 0 }
   var entries = List<(Label, Kind)>()
@@ -77,6 +94,9 @@ fn Found.add_folder(
   own_files_end = @files.size
   var subfolders = List<Folder>()
   for entry in take folder_labels {
+    invariant own_files_end <= @files.size and fill(subfolders, own_files_end, @files.size)
+    invariant every subfolder in subfolders { subfolder.unreadable_folders <= unreadable_folders }
+
     below = joined(path, entry.name)
     subfolder = @add_folder(below, entry, list)
     unreadable_folders += subfolder.unreadable_folders
@@ -100,8 +120,12 @@ fn joined(path: [u8], name: [u8]) -> List<u8> {
 // Looks up a path below the top, such as a/b/c.
 pub fn Survey.find(self, path: [u8]) -> FileId? { @top.find(@files, path) }
 
-fn Folder.find(self, files: [Label], path: [u8]) -> FileId? {
+pub fn Folder.find(self, files: [Label], path: [u8]) -> FileId? {
   claim if result is some(file) { file < files.size }
+
+  // A path below a folder leads to one of that folder's files, which has the path's last name.
+  claim if result is some(file) { @first_file <= file < @files_end }
+  claim if result is some(file) { path.ends_with(files[file].name) }
 
   (name, rest) = path.cut('/')
   if rest is some(below) {

@@ -1,6 +1,6 @@
 // Counts files by status, for the whole survey or one branch of it.
 import ./inference { Status }
-import ./survey { Folder }
+import ./survey { Folder, Survey }
 
 pub data Tally { passed: Size, current: Size, pending: Size, unknown: Size }
 
@@ -46,4 +46,20 @@ pub fn branch_status(folder: Folder, statuses: [Status]) -> Status {
   if folder.unreadable_folders > 0 { return :unknown }
   if tally.passed == tally.total() { return :passed }
   if tally.pending == tally.total() { :pending } else { :unknown }
+}
+
+// The harm to rule out. No path below a finished branch leads to a file that isn't passed, and each
+// branch within it is finished too.
+pub proof fn nothing_is_left_in_a_finished_branch(
+  tree: Survey,
+  folder: Folder,
+  statuses: [Status],
+  path: [u8],
+  subfolder: Folder,
+) {
+  require folder.files_end <= statuses.size and statuses.size == tree.files.size
+  require branch_status(folder, statuses) == :passed
+
+  claim if folder.find(tree.files, path) is some(file) { statuses[file] == :passed }
+  claim if folder.subfolders.has(subfolder) { branch_status(subfolder, statuses) == :passed }
 }
