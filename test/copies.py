@@ -80,7 +80,37 @@ def watch(command):
         return re.split(r"^sh \(\d+\) in .*\n", reports.read(), flags=re.M)[1:]
 
 
-def check(report, visits, ranks):
+def branch_spans(visits):
+    """Returns the ranks of the first and last file below each folder, and how many files it has."""
+    spans = {}
+    for rank, path in enumerate(visits):
+        while path := path.rpartition("/")[0]:
+            first, _, count = spans.get(f"{path}/", (rank, rank, 0))
+            spans[f"{path}/"] = (first, rank, count + 1)
+    return spans
+
+
+def check_branches(report, rank, spans, checked):
+    """The copy is in the file of this rank. `checked` gathers the kinds of line that were met."""
+    opened = ["src/"]
+    for indent, status, names in re.findall(r"^((?:  )+)[✓▶·?] (\w+) +(.*)", report, re.M):
+        depth = len(indent) // 2
+        checked.add((status, "top" if depth == 1 else "nested"))
+        for name in re.findall(r"\S+/", names):
+            branch = "".join(opened[:depth]) + name
+            first, last, count = spans[branch]
+            if status == "finished":
+                assert last < rank, (branch, report)
+            elif status == "pending":
+                assert first > rank, (branch, report)
+            elif status == "current":
+                passed, total = re.search(r"  (\S+) of (\S+) file", names.replace(",", "")).groups()
+                assert first <= rank <= last and int(total) == count, (branch, report)
+                assert int(passed) <= rank - first, (branch, report)
+                opened[depth:] = [name]
+
+
+def check(report, visits, ranks, spans, checked):
     """Returns how many files the report calls passed."""
     counts = re.search(r"^(\S+) passed, (\S+) current, (\S+) pending, (\S+) unknown$", report, re.M)
     passed, current, pending, unknown = (int(n.replace(",", "")) for n in counts.groups())
@@ -96,9 +126,7 @@ def check(report, visits, ranks):
         [rank] = [ranks[f"src/{shown}"]] if shown[0] != "…" else [
             at for at, path in enumerate(visits) if path.endswith(shown[1:])]
         assert passed <= rank and pending < len(visits) - rank, report
-        for line in re.findall(r"^  ✓ finished (.*)", report, re.M):
-            branches = tuple(f"src/{name}" for name in line.split() if name.endswith("/"))
-            assert not any(path.startswith(branches) for path in visits[rank:]), report
+        check_branches(report, rank, spans, checked)
     return passed
 
 
@@ -106,6 +134,7 @@ paths = make_tree()
 with open("walk.py", "w") as script:
     script.write(WALK)
 
+checked = set()
 for command, verbose, order in COPIES[:2] if IS_LARGE else COPIES:
     listing = subprocess.check_output(["sh", "-c", verbose], text=True,
                                       env={**os.environ, "LC_ALL": "C"})
@@ -114,9 +143,13 @@ for command, verbose, order in COPIES[:2] if IS_LARGE else COPIES:
     ranks = {path: rank for rank, path in enumerate(visits)}
 
     reports = watch(command)
-    passed = [check(report, visits, ranks) for report in reports]
+    spans = branch_spans(visits)
+    passed = [check(report, visits, ranks, spans, checked) for report in reports]
     print(f"{command}: {len(reports)} reports, and {passed[-1]} of {len(paths)} files passed")
     assert passed == sorted(passed), passed
     assert passed[-1] > len(paths) / 2, reports[-1]
     assert "Ended" in reports[-1], reports[-1]
     assert f"  {order}\n" in reports[-1], reports[-1]
+
+for status in ["finished", "current", "pending"]:
+    assert {(status, "top"), (status, "nested")} <= checked, checked
