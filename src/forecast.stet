@@ -37,7 +37,7 @@ pub fn Forecast.note_movement(edit self, tracker: Tracker, sizes: [Int], now: Mo
 // Counts the current stretch once it's long enough, so a huge file or a stall shows while it lasts.
 fn Forecast.pace_so_far(self, order: Order, done: Work, now: MonotonicTime) -> Pace {
   start = @stretch_start else return Pace.new()
-  timing = @timings.get(order) else panic("a dropped order never comes back")
+  timing = @timing_of(order)
   var pace = timing.pace
   if now - start >= shortest_stretch {
     // A file that's opened again starts from offset 0, which is no progress, but undoes none.
@@ -46,6 +46,10 @@ fn Forecast.pace_so_far(self, order: Order, done: Work, now: MonotonicTime) -> P
   }
 
   pace
+}
+
+fn Forecast.timing_of(self, order: Order) -> Timing {
+  @timings.get(order) else panic("a dropped order never comes back")
 }
 
 // The files that have been opened under this order, and the bytes of them that have been read.
@@ -70,27 +74,38 @@ pub data Estimate { time_left: Span, per_file: Span, per_megabyte: Span }
 pub fn Forecast.estimate(self, tracker: Tracker, tree: Survey, now: MonotonicTime) -> Estimate? {
   if @stretch_start is none { return none }
 
+  // Some copies never move a file's offset. So a file that's still at 0 may have even its cost per
+  // file still to pay, or be all but finished.
+  unmoved = tracker.current.filter(reading => reading.offset == 0)
+  unmoved_bytes = unmoved.sum(reading => tree.sizes[reading.file])
+
   var covered: Estimate? = none
   for candidate in tracker.inference.remaining {
+    order = candidate.ranking.order
     done = work_done(candidate, tracker, tree.sizes)
-    pace = @pace_so_far(candidate.ranking.order, done, now)
     ahead = Work { files: tree.files.size - done.files, bytes: tree.total_bytes - done.bytes }
+    most_ahead = Work { ..ahead, files: ahead.files + unmoved.size }
+    var estimate = Estimate.of(@pace_so_far(order, done, now), most_ahead)
 
-    // Some copies never move a file's offset, so one that's still at 0 may be all but finished.
-    unmoved =
-      tracker.current.sum(reading => if reading.offset == 0 { tree.sizes[reading.file] } else { 0 })
-    least_ahead = Work { ..ahead, bytes: ahead.bytes - unmoved }
-
-    estimate = Estimate {
-      time_left: pace.time_for(ahead).covering(pace.time_for(least_ahead)),
-      per_file: pace.cost_of(Work { files: 1, bytes: 0 }),
-      per_megabyte: pace.cost_of(Work { files: 0, bytes: 1_000_000 }),
+    // If it's all but finished, the current stretch went on bytes that weren't seen, and so says
+    // nothing of the costs.
+    if not unmoved.is_empty() {
+      least_ahead = Work { ..ahead, bytes: ahead.bytes - unmoved_bytes }
+      estimate = estimate.covering(Estimate.of(@timing_of(order).pace, least_ahead))
     }
 
     covered = covered?.covering(estimate) else estimate
   }
 
   covered
+}
+
+fn Estimate.of(pace: Pace, ahead: Work) -> Estimate {
+  Estimate {
+    time_left: pace.time_for(ahead),
+    per_file: pace.cost_of(Work { files: 1, bytes: 0 }),
+    per_megabyte: pace.cost_of(Work { files: 0, bytes: 1_000_000 }),
+  }
 }
 
 fn Estimate.covering(self, other: Estimate) -> Estimate {

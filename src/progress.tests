@@ -1,13 +1,11 @@
-// These tests play a whole copy, sampled every 10 ms, on a disk where a file costs 2 ms and a
-// megabyte 10 ms.
+// These tests play a whole copy, sampled every 10 ms, on a disk where a megabyte costs 10 ms, and a
+// file 2 ms unless the test says otherwise.
 import ./orders
 import ./pace { Span }
 import ./process { OpenFile }
 import ./trees { tree_with_sizes }
 
-const per_file = 2ms
-
-fn cost_of(size: Int) -> Duration { per_file + size / 100 * 1us }
+fn cost_of(size: Int, per_file: Duration) -> Duration { per_file + size / 100 * 1us }
 
 // Twenty large files take 20 s. Then come 20 s of tiny files, and 5 s for one large file more.
 fn mixed_tree(last: Str) -> Survey {
@@ -28,13 +26,14 @@ fn play(
   attach_at: Duration,
   shows_offsets: Bool,
   check: fn(Duration, Estimate?, F64),
+  per_file: Duration = 2ms,
 ) {
   ranks = orders.rank_known_orders(tree)[0].ranks
-  total = tree.sizes.sum(size => cost_of(size).micros()) * 1us
+  total = tree.sizes.sum(size => cost_of(size, per_file).micros()) * 1us
   start = Clock.monotonic()
   var progress = Progress.new(tree), opened_at = 0s, at = attach_at
   for file in List.filled_by(ranks.size, file => file).sorted_by(file => ranks[file]) {
-    closed_at = opened_at + cost_of(tree.sizes[file])
+    closed_at = opened_at + cost_of(tree.sizes[file], per_file)
     while at < closed_at {
       offset = if shows_offsets { max((at - opened_at - per_file).micros(), 0) * 100 } else { 0 }
       progress.observe(
@@ -53,11 +52,96 @@ fn play(
 }
 
 test "the range holds the true time left all through a copy" {
-  play(mixed_tree("c/last"), each(0s, 7s, 25s), each(true, false), (_, estimate, left) => {
+  attach_at = each(0s, 7s, 25s)
+  var checks = 0
+  play(mixed_tree("c/last"), attach_at, each(true, false), (at, estimate, left) => {
+    checks += 1
+    if at == attach_at { return }
+    range = (estimate else panic("a second is enough for an estimate")).time_left
+    expect range.low <= left and left <= (range.high else F64.infinity())
+
+    // By now a file has been finished, so both costs have been paid.
+    if at >= attach_at + 2s {
+      high = range.high else panic("there's an upper limit")
+      if at < 20s { expect range.low > 0.0 }
+
+      // Both kinds of file have been watched for ten seconds or so.
+      if attach_at < 20s and 30s <= at < 40s { expect high < 4.0 * left }
+      if attach_at < 20s and 30s <= at < 36s { expect range.low > left / 4.0 }
+    }
+  })
+
+  expect checks == 45 - attach_at.seconds()
+}
+
+// A folder of like files, which takes one to three seconds if a file costs 2 ms.
+table Batch | count: Int | size: Int {
+  empty     | 500        | 0
+  tiny      | 1000       | 300
+  medium    | 100        | 1_000_000
+  large     | 4          | 50_000_000
+  huge      | 1          | 300_000_000
+}
+
+type Batches = List<Batch> where 1 <= it.size <= 4
+
+table FileCost | time: Duration {
+  low          | 200us
+  usual        | 2ms
+  high         | 8ms
+}
+
+fn check_range(batches: [Batch], cost: FileCost, attach_at: Duration, shows_offsets: Bool) {
+  var files = List<(Text, Int)>()
+  for number, batch in batches {
+    for n in 0..batch.count { files.push(("{number}/{n}", batch.size)) }
+  }
+
+  play(tree_with_sizes(files), attach_at, shows_offsets, (at, estimate, left) => {
+    // Only a file whose offset stands still can keep the tool waiting, and none takes over 3.1 s.
+    if estimate is none {
+      expect at - attach_at < if shows_offsets { 1s } else { 4s }
+    }
+
     if estimate is some(known) {
       expect known.time_left.low <= left
       expect left <= (known.time_left.high else F64.infinity())
     }
+  }, per_file: cost.time)
+}
+
+test "the range holds the true time left, whatever the files and their cost" (
+  batches: Batches,
+  cost: FileCost,
+  attach_second: u8,
+  shows_offsets: Bool,
+) {
+  check_range(batches, cost, Int(attach_second) % 4 * 1s, shows_offsets)
+}
+
+test "the range holds in a file whose offset stands still" {
+  check_range([:huge, :empty], :usual, 0s, false)
+  check_range([:empty, :huge, :empty], :usual, 0s, false)
+  check_range([:large, :large, :huge, :empty], :low, 0s, false)
+  check_range([:tiny, :empty], :high, 0s, false)
+}
+
+test "a last file that's empty still takes its time" {
+  tree = tree_with_sizes(List.filled_by(5, n => ("{n}", 0)))
+  play(tree, 0s, true, (at, estimate, left) => {
+    if at >= 20s {
+      expect estimate?.time_left.high is some(high) and high >= left
+    }
+  }, per_file: 5s)
+}
+
+test "the time in a huge file whose offset stands still isn't all put down to the tiny ones" {
+  tiny = List.filled_by(500, n => ("{n}", 10))
+  files = tiny.map(((name, size)) => ("a/{name}", size))
+    + [("b/huge", 3_000_000_000)]
+    + tiny.map(((name, size)) => ("c/{name}", size))
+  play(tree_with_sizes(files), 0s, false, (at, estimate, left) => {
+    if at >= 1s { expect estimate?.time_left.low is some(low) and low <= left }
   })
 }
 
