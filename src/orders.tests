@@ -1,4 +1,4 @@
-import ./trees { SmallPath, generated_tree, path_text, tree_of }
+import ./trees { Name, SmallPath, generated_tree, path_text, tree_of }
 
 fn visits(tree: Survey, order: Order) -> Text {
   ranking =
@@ -55,3 +55,61 @@ test "the order by path is that of the sorted paths" (paths: List<SmallPath>) {
   sorted = List.filled_by(tree.files.size, file => path_text(tree, file)).sorted().join(" ")
   expect visits(tree, Order { top: :path, sorting: :path, shape: :depth_first }) == sorted
 }
+
+// The plain way to say where an order puts a file: a key for each name of its path, after its depth
+// if the order goes level by level. It goes by the paths alone, and sorts no folder.
+fn model_key(paths: [SmallPath], path: SmallPath, order: Order) -> List<(Int, Int)> {
+  var key: List<(Int, Int)> = [(if order.shape == :by_level { path.size } else { 0 }, 0)]
+  for depth, name in path {
+    is_file = depth == path.size - 1
+    group = match order.shape {
+      :depth_first | :by_level => 0
+      :files_first => if is_file { 0 } else { 1 }
+      :folders_first => if is_file { 1 } else { 0 }
+    }
+
+    listed_at = paths.find_where(each => each.first_items(depth + 1) == path[..=depth])
+      else panic("it has itself")
+    by_name: List<Name> = [:upper, :a, :dotted, :ab]
+    alphabetical: List<Name> = [:a, :ab, :dotted, :upper]
+    name_rank = 2 * (by_name.find(name) else panic("it has every name"))
+    key.push(
+      (
+        group,
+        match if depth == 0 { order.top } else { order.sorting } {
+          :listing => listed_at
+          :inode => -listed_at
+          :name => name_rank
+          // a.c, a/, ab
+          :path => if name == :a and not is_file { name_rank + 3 } else { name_rank }
+          :dictionary => alphabetical.find(name) else panic("it has every name")
+        },
+      )
+    )
+  }
+
+  key
+}
+
+test "each of the 24 orders agrees with a plain model" (drawn: List<SmallPath>) {
+  // A name can't be both a file and a folder.
+  var paths = List<SmallPath>()
+  for path in drawn {
+    is_taken = paths.any(each => each.first_items(path.size) == path.first_items(each.size))
+    if not is_taken { paths.push(path) }
+  }
+
+  tree = generated_tree(paths)
+  for order in known_orders() {
+    sorted = paths.sorted_by(path => model_key(paths, path, order))
+    expect visits(tree, order)
+      == sorted.map(path => path.map(name => name.text).join("/")).join(" ")
+  }
+}
+
+expect known_orders().filter(order => order.top != order.sorting).map(order => "{order}") == [
+  "top level by name, then as listed, depth first",
+  "top level by name, then by inode, depth first",
+  "top level alphabetically, then as listed, depth first",
+  "top level alphabetically, then by inode, depth first",
+]
