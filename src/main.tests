@@ -68,6 +68,17 @@ test "an unreadable subfolder is reported, and the rest is watched" with scenari
   })
 }
 
+test "a child that won't show its files is warned of" with scenarios {
+  with_copy(() => {
+    start_process(8)
+    io.save("/proc/7/task/7/children", "8 ")
+    expect not run_command("7 /in --for 1s").stdout.contains("Warning")
+
+    main_host().edit_disk(disk => disk.denied = ["/proc/8/fd"])
+    expect run_command("7 /in --for 1s").stdout.contains("a process won't show its open files")
+  })
+}
+
 fn refusal(message: Str) -> CommandResult {
   CommandResult { exit_code: 2, stderr: "copywatch: {message}\n" }
 }

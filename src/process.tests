@@ -43,6 +43,23 @@ test "a log that's closed in the middle of a sample isn't taken for a file that 
   expect sampled(watched, "/in") == ""
 }
 
+// The offset that's sampled if a descriptor's flags and inode change between its two reads.
+fn offset_across(flags: Str, inode: Int, next_flags: Str, next_inode: Int) -> Int? {
+  start_process(7)
+  var watched = attach(7)
+  open_in(7, 3, "/in/a")
+  io.save("/proc/7/fdinfo/3", "pos:\t9\nflags:\t{next_flags}\nino:\t{next_inode}\n")
+  Fs.read.answer_next(:ok(concat(["pos:\t5\nflags:\t{flags}\nino:\t{inode}\n"])))
+  watched.open_file(7, "3", "/in/")?.offset
+}
+
+test offset_across {
+  "00", 1, "00", 1 => 9
+  "00", 1, "00", 2 => 0
+  "01", 1, "00", 2 => none
+  "00", 1, "01", 2 => none
+}
+
 // What's sampled of a program that has /in/a open on this descriptor.
 fn held_by(program: Str, descriptor: Int, flags: Str) -> Text {
   start_process(7)
