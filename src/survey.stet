@@ -94,7 +94,10 @@ fn Found.add_folder(
   own_files_end = @files.size
   var subfolders = List<Folder>()
   for entry in take folder_labels {
+    // Each subfolder begins where the last one ended.
     invariant own_files_end <= @files.size and fill(subfolders, own_files_end, @files.size)
+
+    // The count takes in each subfolder so far.
     invariant every subfolder in subfolders { subfolder.unreadable_folders <= unreadable_folders }
 
     below = joined(path, entry.name)
