@@ -20,7 +20,7 @@
 2. A file that was never seen is called passed only if every remaining order says so, and never
    when no order remains.
 3. If the copy follows one of the known orders, I'm never told that it has passed a file that it
-   hasn't reached.
+   hasn't reached, is still in or died in.
 4. Passed, current, pending and unknown files add up to the survey's total.
 5. A branch is called finished only when every file in it is passed.
 6. The time range allows for tiny files ahead: few bytes left never means that little time is left.

@@ -35,7 +35,8 @@ or the folder can't be watched, 1 if watching or printing fails, and otherwise 0
 
 ## How it works
 It surveys the source folder, and then looks in /proc every 10 ms for files that the process or its
-descendants have open. A newly opened file is a *sighting*. It tests 24 walking orders against these:
+descendants have open. A newly opened file is a *sighting*, unless the first sample had it or it's a
+shell's script. It tests 24 walking orders against these:
 
 - Each folder is sorted as listed (`tar`), by inode (`cp`), by name, by path or alphabetically, and
   walked depth first, files before folders, folders before files or level by level.
@@ -56,21 +57,36 @@ wide until some have gone by. With a warm cache, a million files take about 4 s 
 or twice that if they're all in one folder.
 
 ## What's checked
-**Proved,** given the sightings and each order's ranking of the files:
+**Proved,** given the samples and each order's ranking of the files:
+- A file is sighted exactly when a sample has it open, it isn't current already, and the first sample
+  didn't have it. Each open file is current, and so are those that were sighted last.
 - An order is dropped exactly when it puts a newly sighted file before one that was sighted earlier,
   and it never comes back.
 - A file that was never sighted is passed only if every remaining order agrees, and never when none
   remains.
-- If the copy only moves forward through one of the remaining orders, that order is kept, and no file
-  beyond the copy's position is called passed.
+- If the copy only moves forward through one of the orders, that order is kept all through the run,
+  and only files before the one that the copy is in, or died in, are called passed. Samples may miss
+  any file, and those of the first sample may be held, read or closed at any time. This assumes that
+  every other sampled file is one that the copy has been in since the sample before, and that the
+  order gives no two files the same rank. NOTES.md says when the first can be false.
 - Passed, current, pending and unknown files add up to the survey's total.
 - A branch is finished exactly when all the files that the survey gives it are passed, and none of its
-  folders was unreadable.
+  folders was unreadable. Those are its own files and all its subfolders', so each branch within it is
+  finished too, and no path below it leads to a file that isn't passed.
 
-**Only tested:** the survey, the rankings, reading /proc, which open files count as sightings, the
-costs, the time range and the display. The time range is an estimate, tested on simulated copies.
-test/copies.py checks the counts and branches against real runs of `cp`, `tar` and Python's `os.walk`,
-and slow/million.sh does so for the first two with a million files.
+A path that's looked up is proved to lead to a file of that name below that folder. That each surveyed
+file is found by its path is only tested.
+
+**Only tested:**
+- That the survey holds what's on the disk, and the rankings, which are compared with a plain model.
+- Reading /proc, which includes leaving out a shell's script and files that are being written.
+  test/restore_scripts.py runs real scripts that keep themselves, a list of names or a log in the source.
+- That a file stops being current once the copy has moved on, and which one is shown as the position.
+- The costs and the time range. The range is an estimate, tested on simulated copies of generated
+  trees at a steady speed, and never against a real copy's time.
+- The display. Its branch lines are compared with a plain model that goes by paths. test/copies.py
+  checks the counts, and the finished, current and pending lines at every level, against real runs of
+  `cp`, `tar` and Python's `os.walk`. slow/million.sh does so for the first two with a million files.
 
 **Checked when it's built:** the program has no way to change a file, signal or start a process, or
 use the network.
