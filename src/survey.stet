@@ -128,7 +128,7 @@ pub fn Folder.find(self, files: [Label], path: [u8]) -> FileId? {
 
   // A path below a folder leads to one of that folder's files, which has the path's last name.
   claim if result is some(file) { @first_file <= file < @files_end }
-  claim if result is some(file) { path.ends_with(files[file].name) }
+  claim if result is some(file) { is_last_name(files[file].name, path) }
 
   (name, rest) = path.cut('/')
   if rest is some(below) {
@@ -139,6 +139,10 @@ pub fn Folder.find(self, files: [Label], path: [u8]) -> FileId? {
   own_files = files[@first_file..@own_files_end]
   at = own_files.partition_point(each => each.name[..] < name)
   if (try own_files.get(at)).name == name { @first_file + at } else { none }
+}
+
+spec fn is_last_name(name: [u8], path: [u8]) -> Bool {
+  path.ends_with(name) and (path.size == name.size or path[path.size - name.size - 1] == '/')
 }
 
 pub fn Survey.path_of(self, file: FileId) -> List<u8> { @top.path_of(@files, file) }
