@@ -143,6 +143,11 @@ fn readings(tree: Survey, sampled: [OpenFile]) -> List<Reading> {
     offset = max(offset, min(open.offset, tree.sizes[file]))  // The file may have grown.
   }
 
+  // Without this step, the second claim takes a long search.
+  prove every open in sampled {
+    if tree.find(open.path) is some(file) { offsets.has(file) }
+  }
+
   offsets.map((file, offset) => Reading { file, offset })
 }
 
