@@ -1,7 +1,7 @@
 // These tests run the real main on a simulated machine, and play the copy's part in its /proc.
 import file_details
 import io
-import server/scenarios { CommandResult, main_host, run_command, start_command, wait }
+import server/scenarios { CommandResult, main_host, run_command, start_command, wait, write_file }
 import ./fake_proc { open_in, start_process }
 
 // Process 7 is running, and the source is /in.
@@ -16,6 +16,13 @@ fn with_copy(scene: fn()) {
     start_process(7)
     scene()
   })
+}
+
+fn copy_each(paths: [Path]) {
+  for path in paths {
+    open_in(7, 3, path)
+    wait(500ms)
+  }
 }
 
 test "a copy is followed until it ends, and the file that it died in isn't passed" with scenarios {
@@ -37,6 +44,22 @@ test "a copy is followed until it ends, and the file that it died in isn't passe
     expect tool.stdout().count("cp (7) in /in: 4 files, 4 B\n") == 2
     expect tool.stdout().contains("\n3 passed, 1 current, 0 pending, 0 unknown\n\nEnded ")
     expect tool.stdout().ends_with("  ✓ finished a/ b/ c/\n  ▶ current  d/  0 of 1 file passed\n")
+  })
+}
+
+test "a mounted disk that cp hasn't reached isn't finished, and keeps its order" with scenarios {
+  with_copy(() => {
+    // The disk's top has a low inode, but cp goes by that of the folder that it covers.
+    for path in ["disk/2", "disk/1", "z/2", "z/1"] { write_file("/all/{path}", "1") }
+    main_host().edit_disk(disk => disk.mount("/all/disk"))
+    tool = start_command("7 /all --every 100ms")
+    wait(100ms)
+    copy_each(["/all/z/2", "/all/z/1"])
+    expect tool.stdout().ends_with("  ▶ current  z/  1 of 2 files passed\n  ? unknown  disk/\n")
+
+    copy_each(["/all/disk/2", "/all/disk/1"])
+    expect not tool.stdout().contains("none fits")
+    expect tool.stdout().contains("\n3 passed, 1 current, 0 pending, 0 unknown\n")
   })
 }
 
