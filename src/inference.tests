@@ -1,6 +1,6 @@
 import ./orders
 import ./survey { Survey }
-import ./trees { SmallPath, generated_tree, id_of, path_text, tree_of }
+import ./trees { Name, SmallPath, generated_tree, id_of, path_text, tree_of }
 
 fn start(tree: Survey) -> Inference {
   Inference.new(orders.rank_known_orders(tree), tree.files.size)
@@ -53,13 +53,18 @@ test "files in one sample, or a file that's opened twice, contradict nothing" {
   expect inference.remaining.size == 24
 }
 
-test "a copy in a known order is never misreported" (
+test "a copy in a known order is never misreported, whichever folders are disks" (
   paths: List<SmallPath>,
-  order: u8,
+  mounted: Name?,
   is_sampled: [Bool; 8],
 ) {
-  tree = generated_tree(paths)
-  truth = orders.rank_known_orders(tree)[Int(order) % 24]
+  // The copy goes by the listings, which are the same whether or not a disk is mounted.
+  for truth in orders.rank_known_orders(generated_tree(paths)) {
+    check_copy(generated_tree(paths, mounted), truth, is_sampled)
+  }
+}
+
+fn check_copy(tree: Survey, truth: Ranking, is_sampled: [Bool; 8]) {
   var inference = start(tree)
   for rank, open in List
       .filled_by(tree.files.size, file => file)

@@ -5,7 +5,9 @@ pub type FileId = Size
 
 // One name in a folder's listing. Anything that isn't a folder counts as a file.
 pub data Entry { name: List<u8>, inode: Int, kind: Kind }
-pub type Kind = file(size: Int) | folder
+
+// A mount is a folder that's on another disk than its parent.
+pub type Kind = file(size: Int) | folder | mount
 
 // What a copy could sort an entry by. `listed_at` is its position in its folder's listing.
 pub data Label { name: List<u8>, inode: Int, listed_at: Size }
@@ -82,7 +84,7 @@ fn Found.add_folder(
   var folder_labels = List<Label>()
   for (entry, kind) in take entries {
     match kind {
-      :folder => folder_labels.push(entry)
+      :folder | :mount => folder_labels.push(entry)
       :file(size) => {
         @total_bytes = @total_bytes.checked_add(size) else fail TooManyBytes {}
         @files.push(entry)

@@ -1,4 +1,4 @@
-import ./trees { SmallPath, generated_tree, tree_of }
+import ./trees { Name, SmallPath, generated_tree, tree_of }
 
 // Semicolons part the samples, and a@5 is the file a at offset 5.
 fn tracked(samples: Str) -> Tracker {
@@ -91,13 +91,16 @@ type Advance = Int where 0 <= it <= 2
 
 test "a copy in a known order is never misreported, whichever file is held open beside it" (
   paths: List<SmallPath>,
+  mounted: Name?,
   order: u8,
   held_choice: u8,
   steps: List<Step>,
 ) {
-  tree = generated_tree(paths)
+  tree = generated_tree(paths, mounted)
   if tree.files.is_empty() { return }
-  truth = orders.rank_known_orders(tree)[Int(order) % 24]
+
+  // The copy goes by the listings, which are the same whether or not a disk is mounted.
+  truth = orders.rank_known_orders(generated_tree(paths))[Int(order) % 24]
   visits = List.filled_by(tree.files.size, file => file).sorted_by(file => truth.ranks[file])
   held = Int(held_choice) % tree.files.size
   var tracker = Tracker.new(tree), at = 0, found_open = List<FileId>(), farthest: FileId? = none
@@ -122,6 +125,10 @@ test "a copy in a known order is never misreported, whichever file is held open 
     statuses = tracker.statuses()
     for file, status in statuses {
       if status == :passed { expect truth.ranks[file] < at }
+      if status == :pending and farthest is some(sighted) {
+        expect truth.ranks[file] > truth.ranks[sighted]
+      }
+
       if open.any(each => each.0 == file) { expect status == :current }
     }
 

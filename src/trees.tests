@@ -2,8 +2,9 @@
 import ./survey { Entry, FileId, Survey }
 
 // A folder lists its names in the order that the paths first mention them. Inode numbers run the
-// other way. A folder named "locked" can't be read.
-pub fn tree_with_sizes(files: [(Text, Int)]) -> Survey {
+// other way. A folder named "locked" can't be read. Each that's named `mounted` is the top of a disk,
+// whose inode is 2.
+pub fn tree_with_sizes(files: [(Text, Int)], mounted: Str = "") -> Survey {
   Survey.new(folder => {
     if folder.ends_with("locked") { return none }
     prefix: List<u8> = if folder.is_empty() { [] } else { concat([folder, "/"]) }
@@ -12,8 +13,10 @@ pub fn tree_with_sizes(files: [(Text, Int)]) -> Survey {
       (name, rest) = (path.bytes.strip_prefix(prefix) else continue).cut('/')
       if name.is_empty() or names.has(name) { continue }
       names.add(name)
-      kind: survey.Kind = if rest is none { :file(size) } else { :folder }
-      entries.push(Entry { name, inode: 1_000_000 - entries.size, kind })
+      kind: survey.Kind =
+        if rest is none { :file(size) } else if name == mounted.bytes { :mount } else { :folder }
+      inode = if kind == :mount { 2 } else { 1_000_000 - entries.size }
+      entries.push(Entry { name, inode, kind })
     }
 
     entries
@@ -23,8 +26,8 @@ pub fn tree_with_sizes(files: [(Text, Int)]) -> Survey {
 }
 
 // Takes paths with spaces between them. Each file has 100 bytes.
-pub fn tree_of(paths: Str) -> Survey {
-  tree_with_sizes(paths.words().map(path => (copy path, 100)))
+pub fn tree_of(paths: Str, mounted: Str = "") -> Survey {
+  tree_with_sizes(paths.words().map(path => (copy path, 100)), mounted)
 }
 
 pub fn id_of(tree: Survey, path: Str) -> FileId {
@@ -43,6 +46,7 @@ pub table Name | text: Str {
 
 pub type SmallPath = List<Name> where 1 <= it.size <= 3
 
-pub fn generated_tree(paths: [SmallPath]) -> Survey {
-  tree_of(paths.map(path => path.map(name => name.text).join("/")).join(" "))
+pub fn generated_tree(paths: [SmallPath], mounted: Name? = none) -> Survey {
+  text = paths.map(path => path.map(name => name.text).join("/")).join(" ")
+  tree_of(text, mounted?.text else "")
 }
