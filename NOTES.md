@@ -31,6 +31,9 @@
   source is followed. Each name of a hard-linked file counts in full, and so does a sparse file.
 - The survey enters other disks that are mounted below the source, and is taken once. Newer files are
   ignored.
+- Under an order by inode, a disk with no sighting stays unknown, and the time range covers both that
+  it's done and that it's ahead. The files after a disk's last sighting stay unknown too, and once two
+  disks have had sightings, no file is pending.
 - A subfolder that can't be read is logged and left out. The report warns of it, and the exit code is
   still 0.
 - A file whose real path is over 4 kB is counted, but is never sighted.

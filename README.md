@@ -41,13 +41,15 @@ shell's script. It tests 24 walking orders against these:
 - Each folder is sorted as listed (`tar`), by inode (`cp`), by name, by path or alphabetically, and
   walked depth first, files before folders, folders before files or level by level.
 - Four more have a top level that the shell sorted, as in `cp -a source/* target`.
+- A disk that's mounted below the source hides the inode that `cp` sorts it by. So an order by inode
+  compares files only within one disk.
 
 | A file is | If |
 |-|-|
 | current | it was open when any file was last seen open, or it was the last to be sighted |
 | passed | it was sighted earlier, or every remaining order puts it before a sighted file |
 | pending | every remaining order puts it after all the sighted files |
-| unknown | the orders disagree, none remains, or nothing has been sighted yet |
+| unknown | the orders disagree or can't tell, none remains, or nothing has been sighted yet |
 
 "Passed" means that the copy has moved beyond the file, and not that it was copied correctly.
 
@@ -67,8 +69,8 @@ or twice that if they're all in one folder.
 - If the copy only moves forward through one of the orders, that order is kept all through the run,
   and only files before the one that the copy is in, or died in, are called passed. Samples may miss
   any file, and those of the first sample may be held, read or closed at any time. This assumes that
-  every other sampled file is one that the copy has been in since the sample before, and that the
-  order gives no two files the same rank. NOTES.md says when the first can be false.
+  every other sampled file is one that the copy has been in since the sample before, and NOTES.md
+  says when that can be false.
 - Passed, current, pending and unknown files add up to the survey's total.
 - A branch is finished exactly when all the files that the survey gives it are passed, and none of its
   folders was unreadable. Those are its own files and all its subfolders', so each branch within it is

@@ -1,7 +1,7 @@
 // Times the copy under each remaining order, and gives a range that covers them all.
-import ./inference { Candidate }
+import ./inference { Candidate, Reach }
 import ./orders { Order }
-import ./pace { Pace, Span, Work }
+import ./pace { Pace, Span, Work, no_work }
 import ./survey { Survey }
 import ./tracker { Tracker }
 
@@ -9,9 +9,13 @@ import ./tracker { Tracker }
 // noise.
 const shortest_stretch = 250ms
 
-// Orders differ in what lay between two sightings, so each has a pace of its own. `done` is the
-// work that it puts behind the copy at the start of the current stretch.
-data Timing { pace: Pace, done: Work }
+// Orders differ in what lay between two sightings, so each has a pace of its own. `start` is where
+// it puts the copy at the start of the current stretch.
+data Timing { pace: Pace, start: Standing }
+
+// The work that an order puts behind the copy, and ahead of it. The zones in which nothing has been
+// sighted are `unplaced`, and may be either.
+data Standing { done: Work, ahead: Work, unplaced: Work }
 
 pub type Forecast { timings: Map<Order, Timing> = Map(), stretch_start: MonotonicTime? = none }
 
@@ -19,30 +23,31 @@ pub fn Forecast.new() -> Forecast { Forecast {} }
 
 // Call it right after a new file or offset is seen, when the work done is known exactly. At other
 // times an offset may lag by gigabytes, which would pass for a cost per file.
-pub fn Forecast.note_movement(edit self, tracker: Tracker, sizes: [Int], now: MonotonicTime) {
+pub fn Forecast.note_movement(edit self, tracker: Tracker, tree: Survey, now: MonotonicTime) {
   if tracker.sightings == 0 and tracker.guess is none { return }
   if @stretch_start is some(start) and now - start < shortest_stretch { return }
 
   @timings = Map.of(tracker.inference.remaining, candidate => {
-    done = work_done(candidate, tracker, sizes)
-    (
-      candidate.ranking.order,
-      Timing { pace: @pace_so_far(candidate.ranking.order, done, now), done },
-    )
+    order = candidate.ranking.order
+    standing = Standing.of(candidate, tracker, tree)
+    (order, Timing { pace: @pace_so_far(order, standing, now), start: standing })
   })
 
   @stretch_start = now
 }
 
 // Counts the current stretch once it's long enough, so a huge file or a stall shows while it lasts.
-fn Forecast.pace_so_far(self, order: Order, done: Work, now: MonotonicTime) -> Pace {
+fn Forecast.pace_so_far(self, order: Order, standing: Standing, now: MonotonicTime) -> Pace {
   start = @stretch_start else return Pace.new()
   timing = @timing_of(order)
   var pace = timing.pace
-  if now - start >= shortest_stretch {
+
+  // A zone's first sighting may put files behind the copy that it passed hours ago.
+  if now - start >= shortest_stretch and standing.unplaced == timing.start.unplaced {
+    work = standing.done.minus(timing.start.done)
+
     // A file that's opened again starts from offset 0, which is no progress, but undoes none.
-    bytes = max(done.bytes - timing.done.bytes, 0)
-    pace.add(Work { files: done.files - timing.done.files, bytes }, now - start)
+    pace.add(Work { ..work, bytes: max(work.bytes, 0) }, now - start)
   }
 
   pace
@@ -52,20 +57,27 @@ fn Forecast.timing_of(self, order: Order) -> Timing {
   @timings.get(order) else panic("a dropped order never comes back")
 }
 
-// The files that have been opened under this order, and the bytes of them that have been read.
-fn work_done(candidate: Candidate, tracker: Tracker, sizes: [Int]) -> Work {
-  ranks = candidate.ranking.ranks
-  reached = if tracker.guess is some(file) { Int(ranks[file]) } else { candidate.reached }
-  var bytes = 0
-  for file, size in sizes {
-    bytes += if ranks[file] <= reached { size } else { 0 }
+// What's done is the files that have been opened, and the bytes of them that have been read.
+fn Standing.of(candidate: Candidate, tracker: Tracker, tree: Survey) -> Standing {
+  ranking = candidate.ranking
+  var reach: Reach = copy candidate.reach
+  if tracker.guess is some(file) { reach.add(ranking, file) }
+
+  var done = no_work, unplaced = no_work
+  for file, size in tree.sizes {
+    reached = reach.in_zone(ranking.zone_of(file))
+    if ranking.ranks[file] <= reached { done = done.plus(Work { files: 1, bytes: size }) }
+    if reached == -1 { unplaced = unplaced.plus(Work { files: 1, bytes: size }) }
   }
 
   for reading in tracker.current {
-    if ranks[reading.file] <= reached { bytes -= sizes[reading.file] - reading.offset }
+    if ranking.ranks[reading.file] <= reach.in_zone(ranking.zone_of(reading.file)) {
+      done.bytes -= tree.sizes[reading.file] - reading.offset
+    }
   }
 
-  Work { files: reached + 1, bytes }
+  all = Work { files: tree.files.size, bytes: tree.total_bytes }
+  Standing { done, ahead: all.minus(done).minus(unplaced), unplaced }
 }
 
 pub data Estimate { time_left: Span, per_file: Span, per_megabyte: Span }
@@ -82,15 +94,16 @@ pub fn Forecast.estimate(self, tracker: Tracker, tree: Survey, now: MonotonicTim
   var covered: Estimate? = none
   for candidate in tracker.inference.remaining {
     order = candidate.ranking.order
-    done = work_done(candidate, tracker, tree.sizes)
-    ahead = Work { files: tree.files.size - done.files, bytes: tree.total_bytes - done.bytes }
-    most_ahead = Work { ..ahead, files: ahead.files + unmoved.size }
-    var estimate = Estimate.of(@pace_so_far(order, done, now), most_ahead)
+    standing = Standing.of(candidate, tracker, tree)
+    pace = @pace_so_far(order, standing, now)
+    ahead = standing.ahead.plus(Work { files: unmoved.size, bytes: 0 })
+    var estimate =
+      Estimate.of(pace, ahead).covering(Estimate.of(pace, ahead.plus(standing.unplaced)))
 
     // If it's all but finished, the current stretch went on bytes that weren't seen, and so says
     // nothing of the costs.
     if not unmoved.is_empty() {
-      least_ahead = Work { ..ahead, bytes: ahead.bytes - unmoved_bytes }
+      least_ahead = standing.ahead.minus(Work { files: 0, bytes: unmoved_bytes })
       estimate = estimate.covering(Estimate.of(@timing_of(order).pace, least_ahead))
     }
 

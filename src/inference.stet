@@ -4,40 +4,64 @@ import ./survey { FileId }
 
 pub type Status = passed | current | pending | unknown
 
-// An order that fits every sighting so far. `reached` is the highest rank of a sighted file, or -1
-// before the first sighting.
-pub data Candidate { ranking: Ranking, reached: Int }
+// How far the sighted files go in one order.
+pub data Reach {
+  highest_ranks: List<Int> = [],  // by zone, as far as the last that has a sighted file
+  has_crossed_zones: Bool = false,
+}
+
+// The highest rank of a sighted file in the zone, or -1 if it has none.
+pub fn Reach.in_zone(self, zone: u32) -> Int { @highest_ranks.get(zone) else -1 }
+
+pub fn Reach.add(edit self, ranking: Ranking, file: FileId) {
+  zone = ranking.zone_of(file)
+  if @in_zone(zone) == -1 and not @highest_ranks.is_empty() { @has_crossed_zones = true }
+  @highest_ranks.grow_to(Int(zone) + 1, -1)
+  @highest_ranks[zone] = max(@highest_ranks[zone], Int(ranking.ranks[file]))
+}
+
+// An order that fits every sighting so far.
+pub data Candidate { ranking: Ranking, reach: Reach = Reach {} }
 
 pub type Inference { pub readonly remaining: List<Candidate>, pub readonly seen: List<Bool> }
-  claim every candidate in @remaining { is_up_to_date(candidate, @seen) }
+  claim every candidate in @remaining { is_up_to_date(candidate.reach, candidate.ranking, @seen) }
 
-spec fn is_up_to_date(candidate: Candidate, seen: [Bool]) -> Bool {
-  ranks = candidate.ranking.ranks
-  ranks.size == seen.size
-    and (every file in 0..seen.size { not seen[file] or ranks[file] <= candidate.reached })
-    and (candidate.reached == -1
-      or any file in 0..seen.size { seen[file] and ranks[file] == candidate.reached })
+spec fn is_up_to_date(reach: Reach, ranking: Ranking, seen: [Bool]) -> Bool {
+  ranking.ranks.size == seen.size
+    and (every file in 0..seen.size {
+      not seen[file] or ranking.ranks[file] <= reach.in_zone(ranking.zone_of(file))
+    })
+    and (every zone in 0..reach.highest_ranks.size {
+      reach.highest_ranks[zone] == -1 or any file in 0..seen.size {
+        seen[file]
+          and ranking.zone_of(file) == zone
+          and ranking.ranks[file] == reach.highest_ranks[zone]
+      }
+    })
+    and reach.highest_ranks.is_empty() == not seen.has(true)
+    and reach.has_crossed_zones == any file in 0..seen.size {
+      any other in 0..seen.size {
+        seen[file] and seen[other] and ranking.zone_of(file) != ranking.zone_of(other)
+      }
+    }
 }
 
 // The order visits this file before one that has been seen.
-pub spec fn puts_behind(ranks: [u32], seen: [Bool], file: Int) -> Bool {
-  0 <= file < ranks.size
-    and any other in 0..min(seen.size, ranks.size) { seen[other] and ranks[file] < ranks[other] }
+pub spec fn puts_behind(ranking: Ranking, seen: [Bool], file: Int) -> Bool {
+  any other in 0..seen.size { seen[other] and ranking.puts_before(file, other) }
 }
 
 // The order visits this file after all that have been seen.
-spec fn puts_ahead(ranks: [u32], seen: [Bool], file: Int) -> Bool {
-  0 <= file < ranks.size and every other in 0..min(seen.size, ranks.size) {
-    not seen[other] or ranks[other] < ranks[file]
-  }
+spec fn puts_ahead(ranking: Ranking, seen: [Bool], file: Int) -> Bool {
+  every other in 0..seen.size { not seen[other] or ranking.puts_before(other, file) }
 }
 
-spec fn is_contradicted(ranks: [u32], seen: [Bool], sighted: [FileId]) -> Bool {
-  any file in sighted { puts_behind(ranks, seen, file) }
+spec fn is_contradicted(ranking: Ranking, seen: [Bool], sighted: [FileId]) -> Bool {
+  any file in sighted { puts_behind(ranking, seen, file) }
 }
 
 spec fn uncontradicted(candidates: [Candidate], seen: [Bool], sighted: [FileId]) -> [Candidate] {
-  candidates.filter(candidate => not is_contradicted(candidate.ranking.ranks, seen, sighted))
+  candidates.filter(candidate => not is_contradicted(candidate.ranking, seen, sighted))
 }
 
 spec fn rankings_of(candidates: [Candidate]) -> [Ranking] {
@@ -54,7 +78,7 @@ pub fn Inference.new(take rankings: List<Ranking>, file_count: Size) -> Inferenc
   claim result.seen.size == file_count and not result.seen.has(true)
 
   var remaining = List<Candidate>()
-  for ranking in take rankings { remaining.push(Candidate { ranking, reached: -1 }) }
+  for ranking in take rankings { remaining.push(Candidate { ranking }) }
   Inference { remaining, seen: List.filled(file_count, false) }
 }
 
@@ -92,15 +116,18 @@ fn Inference.note(edit self, file: FileId) {
   claim rankings_of(@remaining) == rankings_of(old @remaining)
 
   @seen[file] = true
-  for edit candidate in @remaining {
-    candidate.reached = max(candidate.reached, Int(candidate.ranking.ranks[file]))
-  }
+  for edit candidate in @remaining { candidate.reach.add(candidate.ranking, file) }
 }
 
-fn Candidate.has_passed(self, file: FileId) -> Bool { @ranking.ranks[file] < @reached }
+fn Candidate.has_passed(self, file: FileId) -> Bool {
+  @ranking.ranks[file] < @reach.in_zone(@ranking.zone_of(file))
+}
 
 // The copy may be hours in, so nothing is known to be ahead of it until it has been sighted.
-fn Candidate.has_ahead(self, file: FileId) -> Bool { 0 <= @reached < @ranking.ranks[file] }
+fn Candidate.has_ahead(self, file: FileId) -> Bool {
+  not @reach.has_crossed_zones
+    and 0 <= @reach.in_zone(@ranking.zone_of(file)) < @ranking.ranks[file]
+}
 
 // The status of a file that isn't open.
 fn Inference.status_if_closed(self, file: FileId) -> Status {
@@ -117,13 +144,13 @@ fn Inference.status_if_closed(self, file: FileId) -> Status {
 
 spec fn Inference.all_put_behind(self, file: Int) -> Bool {
   @remaining.size > 0
-    and every candidate in @remaining { puts_behind(candidate.ranking.ranks, @seen, file) }
+    and every candidate in @remaining { puts_behind(candidate.ranking, @seen, file) }
 }
 
 spec fn Inference.all_put_ahead(self, file: Int) -> Bool {
   @remaining.size > 0
     and @seen.has(true)
-    and every candidate in @remaining { puts_ahead(candidate.ranking.ranks, @seen, file) }
+    and every candidate in @remaining { puts_ahead(candidate.ranking, @seen, file) }
 }
 
 // The status of each surveyed file, by its id.

@@ -43,8 +43,21 @@ pub fn known_orders() -> List<Order> {
   orders
 }
 
-// `ranks[file]` is the number of files that the order visits before that one.
-pub data Ranking { order: Order, ranks: List<u32> }
+// `ranks[file]` is the number of files that the order visits before that one, but it only tells
+// which of two files comes first if they're in the same zone.
+//
+// A copy sorts a mount by the inode of the folder that it covers, which the survey can't see. So a
+// mount that's sorted by inode is a zone of its own. `zones` is empty if there's no such mount.
+pub data Ranking { order: Order, ranks: List<u32>, zones: List<u32> = [] }
+
+pub fn Ranking.zone_of(self, file: Int) -> u32 { @zones.get(file) else 0 }
+
+pub spec fn Ranking.puts_before(self, file: Int, other: Int) -> Bool {
+  0 <= file < @ranks.size
+    and 0 <= other < @ranks.size
+    and @zone_of(file) == @zone_of(other)
+    and @ranks[file] < @ranks[other]
+}
 
 pub fn rank_known_orders(tree: Survey) -> List<Ranking> {
   orders = known_orders()
@@ -56,11 +69,36 @@ pub fn rank_known_orders(tree: Survey) -> List<Ranking> {
     for order in orders.filter(order => order.sorting == sorting) {
       var walk = Walk { ranks: List.filled(tree.files.size, u32(0)) }
       walk.visit(sorted_children(tree, tree.top, order.top), subfolders, order.shape)
-      rankings.push(Ranking { order, ranks: take walk.ranks })
+      rankings.push(Ranking { order, ranks: take walk.ranks, zones: zones_of(tree, order) })
     }
   }
 
   rankings
+}
+
+fn zones_of(tree: Survey, order: Order) -> List<u32> {
+  mounts = mounts_sorted_by_inode(tree.top, order.top, order.sorting)
+  if mounts.is_empty() { return [] }
+  var zones = List.filled(tree.files.size, u32(0))
+  for at, (first_file, files_end) in mounts {
+    for file in first_file..files_end { zones[file] = u32(at + 1) }
+  }
+
+  zones
+}
+
+// Returns the range of each one's files. A mount comes before those within it.
+fn mounts_sorted_by_inode(folder: Folder, here: Sorting, below: Sorting) -> List<(FileId, FileId)> {
+  var mounts = List<(FileId, FileId)>()
+  for subfolder in folder.subfolders {
+    if subfolder.is_mount and here == :inode {
+      mounts.push((subfolder.first_file, subfolder.files_end))
+    }
+
+    mounts.append(mounts_sorted_by_inode(subfolder, below, below))
+  }
+
+  mounts
 }
 
 // A folder holds its position among its parent's `subfolders`.

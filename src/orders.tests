@@ -41,6 +41,18 @@ test "a shell sorts only the top level" {
   expect "{order}" == "top level by name, then as listed, depth first"
 }
 
+// The zones of the files x, a/disk/x, a/disk/disk/x and disk/x.
+fn zones(top: Sorting, sorting: Sorting) -> List<u32> {
+  tree = tree_of("x a/disk/x a/disk/disk/x disk/x", mounted: "disk")
+  zones_of(tree, Order { top, sorting, shape: :depth_first })
+}
+
+test zones {
+  :inode, :inode     => [0, 1, 2, 3]
+  :name, :inode      => [0, 1, 2, 0]
+  :listing, :listing => []
+}
+
 test "every order visits each file once" (paths: List<SmallPath>) {
   tree = generated_tree(paths)
   rankings = rank_known_orders(tree)

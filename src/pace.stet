@@ -7,6 +7,16 @@
 
 pub data Work { files: Int, bytes: Int }
 
+pub const no_work = Work { files: 0, bytes: 0 }
+
+pub fn Work.plus(self, other: Work) -> Work {
+  Work { files: @files + other.files, bytes: @bytes + other.bytes }
+}
+
+pub fn Work.minus(self, other: Work) -> Work {
+  Work { files: @files - other.files, bytes: @bytes - other.bytes }
+}
+
 // In seconds. `high` is none if nothing that has been seen sets a limit.
 pub data Span { low: F64, high: F64? }
 

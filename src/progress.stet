@@ -27,7 +27,7 @@ pub fn Progress.observe(edit self, sample: Sample, now: MonotonicTime) {
   // What was timed until the first sighting may not have been the copy.
   if @tracker.guess != guess { @forecast = Forecast.new() }
   if @moved_at is none or @tracker.current != before {
-    @forecast.note_movement(@tracker, @tree.sizes, now)
+    @forecast.note_movement(@tracker, @tree, now)
     @moved_at = now
   }
 

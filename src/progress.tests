@@ -19,16 +19,17 @@ fn mixed_tree(last: Str) -> Survey {
   tree_with_sizes(files)
 }
 
-// Copies as `tar` does, and is watched from `attach_at` on. Once a second, `check` is given the
-// time since the start, the estimate and the true seconds left.
+// Copies as `tar` does unless it has `other_ranks`, and is watched from `attach_at` on. Once a
+// second, `check` is given the time since the start, the estimate and the true seconds left.
 fn play(
   tree: Survey,
   attach_at: Duration,
   shows_offsets: Bool,
   check: fn(Duration, Estimate?, F64),
   per_file: Duration = 2ms,
+  other_ranks: List<u32>? = none,
 ) {
-  ranks = orders.rank_known_orders(tree)[0].ranks
+  ranks = other_ranks else orders.rank_known_orders(tree)[0].ranks
   total = tree.sizes.sum(size => cost_of(size, per_file).micros()) * 1us
   start = Clock.monotonic()
   var progress = Progress.new(tree), opened_at = 0s, at = attach_at
@@ -124,6 +125,24 @@ test "the range holds in a file whose offset stands still" {
   check_range([:empty, :huge, :empty], :usual, 0s, false)
   check_range([:large, :large, :huge, :empty], :low, 0s, false)
   check_range([:tiny, :empty], :high, 0s, false)
+}
+
+test "the range holds while cp goes into and out of a mounted disk" {
+  var files = List<(Text, Int)>()
+  for folder in ["a", "b", "c", "d"] {
+    for n in 0..50 { files.push(("{folder}/{n}", 10_000_000)) }
+  }
+
+  by_inode = orders.rank_known_orders(tree_with_sizes(files))
+      .first_where(ranking => ranking.order.sorting == :inode)
+    else panic("it's known")
+  attach_at = each(0s, 7s, 12s)
+  play(tree_with_sizes(files, each("a", "b", "c", "d")), attach_at, true, (at, estimate, left) => {
+    if at > attach_at {
+      range = (estimate else panic("the copy's order remains")).time_left
+      expect range.low <= left and range.high is some(high) and left <= high < 90.0
+    }
+  }, other_ranks: by_inode.ranks)
 }
 
 test "a last file that's empty still takes its time" {

@@ -37,12 +37,13 @@ fn entries_of(folder: io.Folder) -> List<Entry> {
     :failed(reason) => fail folder.error("", reason)
   }
 
+  disk = file_details.metadata_of(folder).device
   var entries = List<Entry>()
   for listed in take listing {
     // It's none if the entry has been removed since the listing.
     details = file_details.metadata_in(folder, listed.text()) else continue
     kind: survey.Kind = match details.kind {
-      :folder => :folder
+      :folder => if details.device == disk { :folder } else { :mount }
       :file => :file(details.size)
       else => :file(0)
     }

@@ -16,6 +16,7 @@ pub data Label { name: List<u8>, inode: Int, listed_at: Size }
 // `files_end`. Its own files and its subfolders are each sorted by name.
 pub type Folder {
   pub readonly label: Label,
+  pub readonly is_mount: Bool,
   pub readonly first_file: FileId,
   pub readonly own_files_end: FileId,
   pub readonly files_end: FileId,
@@ -56,7 +57,7 @@ type Found { files: List<Label> = [], sizes: List<Int> = [], total_bytes: Int = 
 // entries in the system's order, or none if the folder can't be read.
 pub fn Survey.new(list: fn([u8]) -> List<Entry>?) -> Survey {
   var found = Found {}
-  top = found.add_folder("", Label { name: [], inode: 0, listed_at: 0 }, list)
+  top = found.add_folder("", Label { name: [], inode: 0, listed_at: 0 }, false, list)
   Found { files, sizes, total_bytes } = take found
   Survey { top, files, sizes, total_bytes }
 }
@@ -65,6 +66,7 @@ fn Found.add_folder(
   edit self,
   path: [u8],
   take label: Label,
+  is_mount: Bool,
   list: fn([u8]) -> List<Entry>?,
 ) -> Folder {
   claim if succeeds {
@@ -81,10 +83,10 @@ fn Found.add_folder(
   entries.sort_by(entry => entry.0.name[..])
 
   first_file = @files.size
-  var folder_labels = List<Label>()
+  var folders = List<(Label, Kind)>()
   for (entry, kind) in take entries {
     match kind {
-      :folder | :mount => folder_labels.push(entry)
+      :folder | :mount => folders.push((entry, kind))
       :file(size) => {
         @total_bytes = @total_bytes.checked_add(size) else fail TooManyBytes {}
         @files.push(entry)
@@ -95,7 +97,7 @@ fn Found.add_folder(
 
   own_files_end = @files.size
   var subfolders = List<Folder>()
-  for entry in take folder_labels {
+  for (entry, kind) in take folders {
     // Each subfolder begins where the last one ended.
     invariant own_files_end <= @files.size and fill(subfolders, own_files_end, @files.size)
 
@@ -103,13 +105,14 @@ fn Found.add_folder(
     invariant every subfolder in subfolders { subfolder.unreadable_folders <= unreadable_folders }
 
     below = joined(path, entry.name)
-    subfolder = @add_folder(below, entry, list)
+    subfolder = @add_folder(below, entry, kind == :mount, list)
     unreadable_folders += subfolder.unreadable_folders
     subfolders.push(subfolder)
   }
 
   Folder {
     label,
+    is_mount,
     first_file,
     own_files_end,
     files_end: @files.size,

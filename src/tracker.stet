@@ -66,7 +66,7 @@ pub fn Tracker.observe(edit self, tree: Survey, sampled: [OpenFile]) {
     @inference.has_order(ranking)
       == (before.inference.has_order(ranking) and every file in 0..file_count {
         not (before.sights(tree, sampled, file)
-          and puts_behind(ranking.ranks, before.inference.seen, file))
+          and puts_behind(ranking, before.inference.seen, file))
       })
   }
 

@@ -2,8 +2,8 @@
 import ./survey { Entry, FileId, Survey }
 
 // A folder lists its names in the order that the paths first mention them. Inode numbers run the
-// other way. A folder named "locked" can't be read. Each that's named `mounted` is the top of a disk,
-// whose inode is 2.
+// other way. A folder named "locked" can't be read. Each that's named `mounted` is the top of a
+// disk, whose inode is 2.
 pub fn tree_with_sizes(files: [(Text, Int)], mounted: Str = "") -> Survey {
   Survey.new(folder => {
     if folder.ends_with("locked") { return none }
@@ -13,8 +13,14 @@ pub fn tree_with_sizes(files: [(Text, Int)], mounted: Str = "") -> Survey {
       (name, rest) = (path.bytes.strip_prefix(prefix) else continue).cut('/')
       if name.is_empty() or names.has(name) { continue }
       names.add(name)
-      kind: survey.Kind =
-        if rest is none { :file(size) } else if name == mounted.bytes { :mount } else { :folder }
+      kind: survey.Kind = if rest is none {
+        :file(size)
+      } else if name == mounted.bytes {
+        :mount
+      } else {
+        :folder
+      }
+
       inode = if kind == :mount { 2 } else { 1_000_000 - entries.size }
       entries.push(Entry { name, inode, kind })
     }
