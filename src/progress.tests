@@ -3,7 +3,8 @@
 import ./orders
 import ./pace { Span }
 import ./process { OpenFile }
-import ./trees { tree_with_sizes }
+import ./survey { Contents, FileId, LinkId }
+import ./trees { id_of, tree_with_contents, tree_with_sizes }
 
 fn cost_of(size: Int, per_file: Duration) -> Duration { per_file + size / 100 * 1us }
 
@@ -21,6 +22,7 @@ fn mixed_tree(last: Str) -> Survey {
 
 // Copies as `tar` does unless it has `other_ranks`, and is watched from `attach_at` on. Once a
 // second, `check` is given the time since the start, the estimate and the true seconds left.
+// `cut_short` has the files that it doesn't read to their ends, and how far it does read them.
 fn play(
   tree: Survey,
   attach_at: Duration,
@@ -28,13 +30,15 @@ fn play(
   check: fn(Duration, Estimate?, F64),
   per_file: Duration = 2ms,
   other_ranks: List<u32>? = none,
+  cut_short: Map<FileId, Int> = Map(),
 ) {
+  read_sizes = List.filled_by(tree.sizes.size, file => cut_short.get(file) else tree.sizes[file])
   ranks = other_ranks else orders.rank_known_orders(tree)[0].ranks
-  total = tree.sizes.sum(size => cost_of(size, per_file).micros()) * 1us
+  total = read_sizes.sum(size => cost_of(size, per_file).micros()) * 1us
   start = Clock.monotonic()
   var progress = Progress.new(tree), opened_at = 0s, at = attach_at
   for file in List.filled_by(ranks.size, file => file).sorted_by(file => ranks[file]) {
-    closed_at = opened_at + cost_of(tree.sizes[file], per_file)
+    closed_at = opened_at + cost_of(read_sizes[file], per_file)
     while at < closed_at {
       offset = if shows_offsets { max((at - opened_at - per_file).micros(), 0) * 100 } else { 0 }
       progress.observe(
@@ -118,6 +122,40 @@ test "the range holds the true time left, whatever the files and their cost" (
   shows_offsets: Bool,
 ) {
   check_range(batches, cost, Int(attach_second) % 4 * 1s, shows_offsets)
+}
+
+// A sparse file ends in a hole of nine times its data. A linked one has four more names.
+data Storage { is_sparse: Bool, is_linked: Bool }
+type StoredBatches = List<(Batch, Storage)> where 1 <= it.size <= 3
+
+test "the range holds the true time left, whichever holes and links the copy skips" (
+  batches: StoredBatches,
+  skips_holes: Bool,
+  skips_links: Bool,
+  attach_second: u8,
+) {
+  var files = List<(Text, Contents)>(), read_sizes = List<(Text, Int)>()
+  for snapshot in 0..5 {
+    for number, (batch, storage) in batches {
+      if snapshot > 0 and not storage.is_linked { continue }
+      holes = if storage.is_sparse { 9 * batch.size } else { 0 }
+      for n in 0..batch.count {
+        link_id: LinkId? = if storage.is_linked { LinkId { disk: number, inode: n } } else { none }
+        path = "{snapshot}/{number}/{n}"
+        files.push((path, Contents { size: batch.size + holes, holes, link_id }))
+        read_size = batch.size + if skips_holes { 0 } else { holes }
+        read_sizes.push((path, if skips_links and snapshot > 0 { 0 } else { read_size }))
+      }
+    }
+  }
+
+  tree = tree_with_contents(files)
+  cut_short = Map.of(read_sizes, ((path, size)) => (id_of(tree, path), size))
+  play(tree, Int(attach_second) % 4 * 1s, true, (_, estimate, left) => {
+    if estimate?.time_left is some(range) {
+      expect range.low <= left and left <= (range.high else F64.infinity())
+    }
+  }, cut_short: cut_short)
 }
 
 test "the range holds in a file whose offset stands still" {

@@ -3,7 +3,7 @@ import file_details
 import io
 import system
 import unix { FileInfo }
-import ./survey { Entry, Survey }
+import ./survey { Contents, Entry, Survey }
 
 const time_between_notes = 5s
 
@@ -44,8 +44,8 @@ fn entries_of(folder: io.Folder) -> List<Entry> {
     details = file_details.metadata_in(folder, listed.text()) else continue
     kind: survey.Kind = match details.kind {
       :folder => if details.device == disk { :folder } else { :mount }
-      :file => :file(details.size)
-      else => :file(0)
+      :file => :file(Contents { size: details.size })
+      else => :file(Contents { size: 0 })
     }
 
     entries.push(Entry { name: listed.name, inode: details.inode, kind })

@@ -7,7 +7,12 @@ pub type FileId = Size
 pub data Entry { name: List<u8>, inode: Int, kind: Kind }
 
 // A mount is a folder that's on another disk than its parent.
-pub type Kind = file(size: Int) | folder | mount
+pub type Kind = file(Contents) | folder | mount
+
+// `holes` is how many of the bytes take no room on the disk. A file that has other names has a
+// `link_id`, which they share.
+pub data Contents { size: Int, holes: Int = 0, link_id: LinkId? = none }
+pub data LinkId { disk: Int, inode: Int }
 
 // What a copy could sort an entry by. `listed_at` is its position in its folder's listing.
 pub data Label { name: List<u8>, inode: Int, listed_at: Size }
@@ -87,10 +92,10 @@ fn Found.add_folder(
   for (entry, kind) in take entries {
     match kind {
       :folder | :mount => folders.push((entry, kind))
-      :file(size) => {
-        @total_bytes = @total_bytes.checked_add(size) else fail TooManyBytes {}
+      :file(contents) => {
+        @total_bytes = @total_bytes.checked_add(contents.size) else fail TooManyBytes {}
         @files.push(entry)
-        @sizes.push(size)
+        @sizes.push(contents.size)
       }
     }
   }

@@ -24,6 +24,6 @@ test "an unreadable folder is counted in each folder above it" {
 }
 
 test "sparse files that overflow the total are refused" {
-  huge = Entry { name: copy "a".bytes, inode: 1, kind: :file(Int.max_value()) }
+  huge = Entry { name: copy "a".bytes, inode: 1, kind: :file(Contents { size: Int.max_value() }) }
   expect Survey.new(_ => [huge, Entry { ..huge, name: copy "b".bytes }]) fails TooManyBytes {}
 }

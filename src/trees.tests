@@ -1,20 +1,20 @@
 // Builds surveys for tests.
-import ./survey { Entry, FileId, Survey }
+import ./survey { Contents, Entry, FileId, Survey }
 
 // A folder lists its names in the order that the paths first mention them. Inode numbers run the
 // other way. A folder named "locked" can't be read. Each that's named `mounted` is the top of a
 // disk, whose inode is 2.
-pub fn tree_with_sizes(files: [(Text, Int)], mounted: Str = "") -> Survey {
+pub fn tree_with_contents(files: [(Text, Contents)], mounted: Str = "") -> Survey {
   Survey.new(folder => {
     if folder.ends_with("locked") { return none }
     prefix: List<u8> = if folder.is_empty() { [] } else { concat([folder, "/"]) }
     var entries = List<Entry>(), names = Set<List<u8>>()
-    for (path, size) in files {
+    for (path, contents) in files {
       (name, rest) = (path.bytes.strip_prefix(prefix) else continue).cut('/')
       if name.is_empty() or names.has(name) { continue }
       names.add(name)
       kind: survey.Kind = if rest is none {
-        :file(size)
+        :file(contents)
       } else if name == mounted.bytes {
         :mount
       } else {
@@ -29,6 +29,10 @@ pub fn tree_with_sizes(files: [(Text, Int)], mounted: Str = "") -> Survey {
   }) catch _ {
     panic("the test's sizes are small")
   }
+}
+
+pub fn tree_with_sizes(files: [(Text, Int)], mounted: Str = "") -> Survey {
+  tree_with_contents(files.map(((path, size)) => (path, Contents { size })), mounted)
 }
 
 // Takes paths with spaces between them. Each file has 100 bytes.
