@@ -28,7 +28,10 @@
 
 ## Other rules
 - Anything but a folder counts as a file. Links, pipes and devices have 0 bytes, and no link below the
-  source is followed. Each name of a hard-linked file counts in full, and so does a sparse file.
+  source is followed. Each name of a hard-linked file counts in full in the total, and so does a sparse
+  file.
+- For the time range, a file's holes are the bytes that take no room on the disk, which includes what
+  compression saves. While the copy is in a file, its holes are taken to come last.
 - The survey enters other disks that are mounted below the source, and is taken once. Newer files are
   ignored.
 - Under an order by inode, a disk with no sighting stays unknown, and the time range covers both that

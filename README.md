@@ -55,8 +55,11 @@ shell's script. It tests 24 walking orders against these:
 
 Under each remaining order it fits a cost per file and a cost per byte, and the time range covers all
 those orders. If it has only seen large files, it can't tell what a tiny one costs, so the range is
-wide until some have gone by. With a warm cache, a million files take about 4 s and 170 MB to survey,
-or twice that if they're all in one folder.
+wide until some have gone by. It's also wide while sparse or hard-linked files are ahead, since it
+covers both a copy that reads them in full and one that skips the holes and the further names.
+
+With a warm cache, a million files take about 4 s and 170 MB to survey, or twice that if they're all
+in one folder.
 
 ## What's checked
 **Proved,** given the samples and each order's ranking of the files:
@@ -85,7 +88,7 @@ file is found by its path is only tested.
   test/restore_scripts.py runs real scripts that keep themselves, a list of names or a log in the source.
 - That a file stops being current once the copy has moved on, and which one is shown as the position.
 - The costs and the time range. The range is an estimate, tested on simulated copies of generated
-  trees at a steady speed, and never against a real copy's time.
+  trees at a steady speed. test/time_left.py checks it loosely against a real `tar`.
 - The display. Its branch lines are compared with a plain model that goes by paths. test/copies.py
   checks the counts, and the finished, current and pending lines at every level, against real runs of
   `cp`, `tar` and Python's `os.walk`. slow/million.sh does so for the first two with a million files.

@@ -1,7 +1,8 @@
-// Times the copy under each remaining order, and gives a range that covers them all.
-import ./inference { Candidate, Reach }
+// Times the copy under each remaining order and each habit, and gives a range that covers them all.
+import ./habits { Habit }
 import ./orders { Order }
-import ./pace { Pace, Span, Work, no_work }
+import ./pace { Pace, Span, Work }
+import ./standings { Standing }
 import ./survey { Survey }
 import ./tracker { Tracker }
 
@@ -9,15 +10,14 @@ import ./tracker { Tracker }
 // noise.
 const shortest_stretch = 250ms
 
-// Orders differ in what lay between two sightings, so each has a pace of its own. `start` is where
+// One account of what the copy does.
+data Model { order: Order, habit: Habit }
+
+// Models differ in what lay between two sightings, so each has a pace of its own. `start` is where
 // it puts the copy at the start of the current stretch.
 data Timing { pace: Pace, start: Standing }
 
-// The work that an order puts behind the copy, and ahead of it. The zones in which nothing has been
-// sighted are `unplaced`, and may be either.
-data Standing { done: Work, ahead: Work, unplaced: Work }
-
-pub type Forecast { timings: Map<Order, Timing> = Map(), stretch_start: MonotonicTime? = none }
+pub type Forecast { timings: Map<Model, Timing> = Map(), stretch_start: MonotonicTime? = none }
 
 pub fn Forecast.new() -> Forecast { Forecast {} }
 
@@ -27,19 +27,24 @@ pub fn Forecast.note_movement(edit self, tracker: Tracker, tree: Survey, now: Mo
   if tracker.sightings == 0 and tracker.guess is none { return }
   if @stretch_start is some(start) and now - start < shortest_stretch { return }
 
-  @timings = Map.of(tracker.inference.remaining, candidate => {
-    order = candidate.ranking.order
-    standing = Standing.of(candidate, tracker, tree)
-    (order, Timing { pace: @pace_so_far(order, standing, now), start: standing })
+  @timings = Map.of(models(tracker, tree), ((model, start)) => {
+    (model, Timing { pace: @pace_so_far(model, start, now), start })
   })
 
   @stretch_start = now
 }
 
+fn models(tracker: Tracker, tree: Survey) -> List<(Model, Standing)> {
+  tracker.inference.remaining.flat_map(candidate => {
+    standings.measure(candidate, tracker, tree)
+      .map(((habit, measured)) => (Model { order: candidate.ranking.order, habit }, measured))
+  })
+}
+
 // Counts the current stretch once it's long enough, so a huge file or a stall shows while it lasts.
-fn Forecast.pace_so_far(self, order: Order, standing: Standing, now: MonotonicTime) -> Pace {
+fn Forecast.pace_so_far(self, model: Model, standing: Standing, now: MonotonicTime) -> Pace {
   start = @stretch_start else return Pace.new()
-  timing = @timing_of(order)
+  timing = @timing_of(model)
   var pace = timing.pace
 
   // A zone's first sighting may put files behind the copy that it passed hours ago.
@@ -53,31 +58,8 @@ fn Forecast.pace_so_far(self, order: Order, standing: Standing, now: MonotonicTi
   pace
 }
 
-fn Forecast.timing_of(self, order: Order) -> Timing {
-  @timings.get(order) else panic("a dropped order never comes back")
-}
-
-// What's done is the files that have been opened, and the bytes of them that have been read.
-fn Standing.of(candidate: Candidate, tracker: Tracker, tree: Survey) -> Standing {
-  ranking = candidate.ranking
-  var reach: Reach = copy candidate.reach
-  if tracker.guess is some(file) { reach.add(ranking, file) }
-
-  var done = no_work, unplaced = no_work
-  for file, size in tree.sizes {
-    reached = reach.in_zone(ranking.zone_of(file))
-    if ranking.ranks[file] <= reached { done = done.plus(Work { files: 1, bytes: size }) }
-    if reached == -1 { unplaced = unplaced.plus(Work { files: 1, bytes: size }) }
-  }
-
-  for reading in tracker.current {
-    if ranking.ranks[reading.file] <= reach.in_zone(ranking.zone_of(reading.file)) {
-      done.bytes -= tree.sizes[reading.file] - reading.offset
-    }
-  }
-
-  all = Work { files: tree.files.size, bytes: tree.total_bytes }
-  Standing { done, ahead: all.minus(done).minus(unplaced), unplaced }
+fn Forecast.timing_of(self, model: Model) -> Timing {
+  @timings.get(model) else panic("a dropped order never comes back")
 }
 
 pub data Estimate { time_left: Span, per_file: Span, per_megabyte: Span }
@@ -92,10 +74,8 @@ pub fn Forecast.estimate(self, tracker: Tracker, tree: Survey, now: MonotonicTim
   unmoved_bytes = unmoved.sum(reading => tree.sizes[reading.file])
 
   var covered: Estimate? = none
-  for candidate in tracker.inference.remaining {
-    order = candidate.ranking.order
-    standing = Standing.of(candidate, tracker, tree)
-    pace = @pace_so_far(order, standing, now)
+  for (model, standing) in models(tracker, tree) {
+    pace = @pace_so_far(model, standing, now)
     ahead = standing.ahead.plus(Work { files: unmoved.size, bytes: 0 })
     var estimate =
       Estimate.of(pace, ahead).covering(Estimate.of(pace, ahead.plus(standing.unplaced)))
@@ -103,8 +83,8 @@ pub fn Forecast.estimate(self, tracker: Tracker, tree: Survey, now: MonotonicTim
     // If it's all but finished, the current stretch went on bytes that weren't seen, and so says
     // nothing of the costs.
     if not unmoved.is_empty() {
-      least_ahead = standing.ahead.minus(Work { files: 0, bytes: unmoved_bytes })
-      estimate = estimate.covering(Estimate.of(@timing_of(order).pace, least_ahead))
+      least_ahead = Work { ..standing.ahead, bytes: max(standing.ahead.bytes - unmoved_bytes, 0) }
+      estimate = estimate.covering(Estimate.of(@timing_of(model).pace, least_ahead))
     }
 
     covered = covered?.covering(estimate) else estimate

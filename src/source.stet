@@ -2,8 +2,8 @@
 import file_details
 import io
 import system
-import unix { FileInfo }
-import ./survey { Contents, Entry, Survey }
+import unix { FileInfo, Metadata }
+import ./survey { Contents, Entry, LinkId, Survey }
 
 const time_between_notes = 5s
 
@@ -44,7 +44,7 @@ fn entries_of(folder: io.Folder) -> List<Entry> {
     details = file_details.metadata_in(folder, listed.text()) else continue
     kind: survey.Kind = match details.kind {
       :folder => if details.device == disk { :folder } else { :mount }
-      :file => :file(Contents { size: details.size })
+      :file => :file(contents_of(details))
       else => :file(Contents { size: 0 })
     }
 
@@ -52,4 +52,19 @@ fn entries_of(folder: io.Folder) -> List<Entry> {
   }
 
   entries
+}
+
+const block_bytes = 512
+
+fn contents_of(details: Metadata) -> Contents {
+  has_holes = details.blocks < details.size.ceil_div(block_bytes)
+  Contents {
+    size: details.size,
+    holes: if has_holes { details.size - details.blocks * block_bytes } else { 0 },
+    link_id: if details.links > 1 {
+      LinkId { disk: details.device, inode: details.inode }
+    } else {
+      none
+    },
+  }
 }

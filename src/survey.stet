@@ -41,11 +41,15 @@ spec fn fill(folders: [Folder], start: Int, end: Int) -> Bool {
     }
 }
 
+// A file that has holes, or several names in the survey.
+pub data Skippable { names: List<FileId>, holes: Int }
+
 pub type Survey {
   pub readonly top: Folder,
   pub readonly files: List<Label>,
   pub readonly sizes: List<Int>,  // apart from `files`, since every estimate runs through them
   pub readonly total_bytes: Int,
+  pub readonly skippable: List<Skippable>,
 }
   claim @top.first_file == 0 and @top.files_end == @files.size
 
@@ -56,15 +60,38 @@ pub TooManyBytes is Shown {
   fn text(self) -> LogLine { "the files add up to more than 8 EiB" }
 }
 
-type Found { files: List<Label> = [], sizes: List<Int> = [], total_bytes: Int = 0 }
+type Found {
+  files: List<Label> = [],
+  sizes: List<Int> = [],
+  total_bytes: Int = 0,
+  sparse: List<Skippable> = [],
+  linked: Map<LinkId, Skippable> = Map(),
+}
 
 // `list` is given a folder's path below the top, which is empty for the top itself. It returns the
 // entries in the system's order, or none if the folder can't be read.
 pub fn Survey.new(list: fn([u8]) -> List<Entry>?) -> Survey {
   var found = Found {}
   top = found.add_folder("", Label { name: [], inode: 0, listed_at: 0 }, false, list)
-  Found { files, sizes, total_bytes } = take found
-  Survey { top, files, sizes, total_bytes }
+  Found { files, sizes, total_bytes, sparse, linked } = take found
+  skippable = sparse + linked.filter_map((_, file) => {
+    if file.names.size > 1 or file.holes > 0 { file } else { none }
+  })
+
+  Survey { top, files, sizes, total_bytes, skippable }
+}
+
+fn Found.add_file(edit self, take label: Label, contents: Contents) {
+  @total_bytes = @total_bytes.checked_add(contents.size) else fail TooManyBytes {}
+  if contents.link_id is some(id) {
+    @linked.get_or_insert(id, Skippable { names: [], holes: contents.holes }).names
+      .push(@files.size)
+  } else if contents.holes > 0 {
+    @sparse.push(Skippable { names: [@files.size], holes: contents.holes })
+  }
+
+  @files.push(label)
+  @sizes.push(contents.size)
 }
 
 fn Found.add_folder(
@@ -92,11 +119,7 @@ fn Found.add_folder(
   for (entry, kind) in take entries {
     match kind {
       :folder | :mount => folders.push((entry, kind))
-      :file(contents) => {
-        @total_bytes = @total_bytes.checked_add(contents.size) else fail TooManyBytes {}
-        @files.push(entry)
-        @sizes.push(contents.size)
-      }
+      :file(contents) => @add_file(entry, contents)
     }
   }
 
