@@ -91,6 +91,17 @@ test "an unreadable subfolder is reported, and the rest is watched" with scenari
   })
 }
 
+test "a subfolder that can't even be examined is reported too" with scenarios {
+  with_copy(() => {
+    main_host().edit_disk(disk => disk.denied = ["/in/b"])
+    result = run_command("7 /in --for 1s")
+    expect result.exit_code == 0
+    expect result.stderr == "copywatch: left out of the survey: \"/in/b\": access is denied\n"
+    expect result.stdout.contains("3 files, 3 B")
+    expect result.stdout.contains("the survey lacks 1 unreadable")
+  })
+}
+
 test "a child that won't show its files is warned of" with scenarios {
   with_copy(() => {
     start_process(8)
