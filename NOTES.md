@@ -37,8 +37,8 @@
 - Under an order by inode, a disk with no sighting stays unknown, and the time range covers both that
   it's done and that it's ahead. The files after a disk's last sighting stay unknown too, and once two
   disks have had sightings, no file is pending.
-- A subfolder that can't be read is logged and left out. The report warns of it, and the exit code is
-  still 0.
+- A subfolder that can't be listed, or a name that can't be examined, is logged and left out. The
+  report warns of it, no branch that holds it is finished, and the exit code is still 0.
 - A file whose real path is over 4 kB is counted, but is never sighted.
 - A survey that takes over 5 s logs how many names it has found.
 - Open files are matched by their real paths, so give the source as the process reaches it, and not

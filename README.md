@@ -75,8 +75,8 @@ in one folder.
   every other sampled file is one that the copy has been in since the sample before, and NOTES.md
   says when that can be false.
 - Passed, current, pending and unknown files add up to the survey's total.
-- A branch is finished exactly when all the files that the survey gives it are passed, and none of its
-  folders was unreadable. Those are its own files and all its subfolders', so each branch within it is
+- A branch is finished exactly when all the files that the survey gives it are passed, and nothing in
+  it was unreadable. Those are its own files and all its subfolders', so each branch within it is
   finished too, and no path below it leads to a file that isn't passed.
 
 A path that's looked up is proved to lead to a file of that name below that folder. That each surveyed

@@ -50,7 +50,7 @@ fn level_lines(
 }
 
 fn is_empty(folder: Folder) -> Bool {
-  folder.files_end == folder.first_file and folder.unreadable_folders == 0
+  folder.files_end == folder.first_file and folder.unreadable_names == 0
 }
 
 fn title(folder: Folder) -> Text { "{name_text(folder.label.name)}/" }

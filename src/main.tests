@@ -87,7 +87,7 @@ test "an unreadable subfolder is reported, and the rest is watched" with scenari
     result = run_command("7 /in --for 1s")
     expect result.stderr == "copywatch: left out of the survey: \"/in/b\": access is denied\n"
     expect result.stdout.contains("3 files, 3 B")
-    expect result.stdout.contains("the survey lacks 1 unreadable folder")
+    expect result.stdout.contains("the survey lacks 1 unreadable file or folder")
   })
 }
 
@@ -98,7 +98,7 @@ test "a subfolder that can't even be examined is reported too" with scenarios {
     expect result.exit_code == 0
     expect result.stderr == "copywatch: left out of the survey: \"/in/b\": access is denied\n"
     expect result.stdout.contains("3 files, 3 B")
-    expect result.stdout.contains("the survey lacks 1 unreadable")
+    expect result.stdout.contains("the survey lacks 1 unreadable file or folder")
   })
 }
 

@@ -56,8 +56,9 @@ pub fn Watched.sample(edit self, folder: [u8]) -> Sample? {
   var sample = Sample {}, waiting: List<Pid> = [@pid]
   while waiting.pop() is some(pid) {
     {
-      sample.files.append(@open_files(pid, prefix))
+      // A process that hides its files may have children that don't.
       waiting.append(children_of(pid))
+      sample.files.append(@open_files(pid, prefix))
     } catch _ {
       // A process that's exiting refuses too, but has nothing left to show.
       has_ended = (identify(pid) is none) catch _ { false }

@@ -121,6 +121,15 @@ test "a missing or hidden process is refused, and a hidden child is reported" {
   expect attach(7).sample("/in") == Sample { is_partial: true }
 }
 
+test "the children of a hidden process are still sampled" {
+  for pid in [7, 8, 9] { start_process(pid) }
+  io.save("/proc/7/task/7/children", "8 ")
+  io.save("/proc/8/task/8/children", "9 ")
+  open_in(9, 3, "/in/a")
+  Fs.denied = ["/proc/8/fd"]
+  expect sampled(attach(7), "/in") == "a@0"
+}
+
 expect parse_stat("7 (a) (b c) R 1 1 1 0 -1 64 0 0 0 0 0 0 0 0 20 0 1 0 500 0\n")
   == ProcessStat { name: "a) (b c", flags: 64, started: 500 }
 

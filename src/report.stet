@@ -115,10 +115,10 @@ fn order_lines(progress: Progress) -> List<Text> {
 
 fn warnings(progress: Progress, phase: Phase, now: MonotonicTime) -> List<Text> {
   var found = List<Text>()
-  if progress.tree.top.unreadable_folders > 0 {
-    found.push(
-      "the survey lacks {count_text(progress.tree.top.unreadable_folders, "unreadable folder")}"
-    )
+  unreadable = progress.tree.top.unreadable_names
+  if unreadable > 0 {
+    kinds = if unreadable == 1 { "file or folder" } else { "files or folders" }
+    found.push("the survey lacks {unreadable.with_commas()} unreadable {kinds}")
   }
 
   if progress.is_partly_hidden {

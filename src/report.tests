@@ -67,7 +67,7 @@ test "a copy that hasn't been seen, in a tree that couldn't all be read" {
     Now        no file of this folder has been seen open
     Time left  not known yet
     Orders     24 of 24 left after 0 sightings
-    Warning    the survey lacks 1 unreadable folder
+    Warning    the survey lacks 1 unreadable file or folder
     Warning    no movement seen for 3 min
 
       ? unknown  locked/

@@ -7,8 +7,8 @@ import ./survey { Contents, Entry, LinkId, Survey }
 
 const time_between_notes = 5s
 
-// A subfolder that can't be read is logged, and marked in the survey. A long survey logs how far it
-// has got.
+// A file or subfolder that can't be read is logged, and marked in the survey. A long survey logs
+// how far it has got.
 pub fn survey_folder(path: Path) -> Survey {
   top = io.Folder.open_to_read(path)
   top_entries = entries_of(top)
@@ -16,7 +16,7 @@ pub fn survey_folder(path: Path) -> Survey {
   Survey.new(below => {
     if below.is_empty() { return top_entries }
     entries = entries_of(top.subfolder(system.decode_file_name(below))) catch e {
-      Log.line("copywatch: left out of the survey: {e}")
+      log_left_out(e)
       return none
     }
 
@@ -30,6 +30,8 @@ pub fn survey_folder(path: Path) -> Survey {
   })
 }
 
+fn log_left_out(reason: io.Error) { Log.line("copywatch: left out of the survey: {reason}") }
+
 // `io.list` sorts its names, which would lose the order that many copies follow.
 fn entries_of(folder: io.Folder) -> List<Entry> {
   listing = match FileInfo.read_folder(folder.handle) {
@@ -40,8 +42,13 @@ fn entries_of(folder: io.Folder) -> List<Entry> {
   disk = file_details.metadata_of(folder).device
   var entries = List<Entry>()
   for listed in take listing {
-    // It's none if the entry has been removed since the listing.
-    details = file_details.metadata_in(folder, listed.text()) else continue
+    found = file_details.metadata_in(folder, listed.text()) catch e {
+      log_left_out(e)
+      entries.push(Entry { name: listed.name, inode: 0, kind: :unreadable })
+      continue
+    }
+
+    details = found else continue  // It has been removed since the listing.
     kind: survey.Kind = match details.kind {
       :folder => if details.device == disk { :folder } else { :mount }
       :file => :file(contents_of(details))

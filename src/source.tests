@@ -23,5 +23,5 @@ test "a name that can't be examined takes nothing else with it, and is never ove
   tree = survey_folder("/in")
   expect surveyed_paths(tree)
     == paths.filter(path => not "{path}/".starts_with("{broken}/")).sorted()
-  expect tree.top.unreadable_folders == 1
+  expect tree.top.unreadable_names == 1
 }

@@ -6,8 +6,8 @@ pub type FileId = Size
 // One name in a folder's listing. Anything that isn't a folder counts as a file.
 pub data Entry { name: List<u8>, inode: Int, kind: Kind }
 
-// A mount is a folder that's on another disk than its parent.
-pub type Kind = file(Contents) | folder | mount
+// A mount is a folder that's on another disk than its parent. An unreadable name may be anything.
+pub type Kind = file(Contents) | folder | mount | unreadable
 
 // `holes` is how many of the bytes take no room on the disk. A file that has other names has a
 // `link_id`, which they share.
@@ -26,11 +26,11 @@ pub type Folder {
   pub readonly own_files_end: FileId,
   pub readonly files_end: FileId,
   pub readonly subfolders: List<Folder>,
-  pub readonly unreadable_folders: Size,  // this one and those below it
+  pub readonly unreadable_names: Size,  // this folder, and the files and folders below it
 }
   claim @first_file <= @own_files_end <= @files_end
   claim fill(@subfolders, @own_files_end, @files_end)
-  claim every subfolder in @subfolders { subfolder.unreadable_folders <= @unreadable_folders }
+  claim every subfolder in @subfolders { subfolder.unreadable_names <= @unreadable_names }
 
 // The folders have the files `start..end` between them, with no gap and no overlap.
 spec fn fill(folders: [Folder], start: Int, end: Int) -> Bool {
@@ -106,7 +106,7 @@ fn Found.add_folder(
   }
 
   listing = list(path)
-  var unreadable_folders = if listing is none { 1 } else { 0 }
+  var unreadable_names = if listing is none { 1 } else { 0 }
   var entries = List<(Label, Kind)>()
   for listed_at, entry in listing else [] {
     entries.push((Label { name: entry.name, inode: entry.inode, listed_at }, entry.kind))
@@ -120,6 +120,7 @@ fn Found.add_folder(
     match kind {
       :folder | :mount => folders.push((entry, kind))
       :file(contents) => @add_file(entry, contents)
+      :unreadable => unreadable_names += 1
     }
   }
 
@@ -130,11 +131,11 @@ fn Found.add_folder(
     invariant own_files_end <= @files.size and fill(subfolders, own_files_end, @files.size)
 
     // The count takes in each subfolder so far.
-    invariant every subfolder in subfolders { subfolder.unreadable_folders <= unreadable_folders }
+    invariant every subfolder in subfolders { subfolder.unreadable_names <= unreadable_names }
 
     below = joined(path, entry.name)
     subfolder = @add_folder(below, entry, kind == :mount, list)
-    unreadable_folders += subfolder.unreadable_folders
+    unreadable_names += subfolder.unreadable_names
     subfolders.push(subfolder)
   }
 
@@ -145,7 +146,7 @@ fn Found.add_folder(
     own_files_end,
     files_end: @files.size,
     subfolders,
-    unreadable_folders,
+    unreadable_names,
   }
 }
 

@@ -19,8 +19,8 @@ test "every file is found by its path" (paths: List<SmallPath>) {
 
 test "an unreadable folder is counted in each folder above it" {
   tree = tree_of("a/b/locked/x a/y c/z")
-  expect tree.files.size == 2 and tree.top.unreadable_folders == 1
-  expect tree.top.subfolders.map(folder => folder.unreadable_folders) == [1, 0]
+  expect tree.files.size == 2 and tree.top.unreadable_names == 1
+  expect tree.top.subfolders.map(folder => folder.unreadable_names) == [1, 0]
 }
 
 test "sparse files that overflow the total are refused" {

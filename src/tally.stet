@@ -31,19 +31,19 @@ pub fn Tally.of_branch(folder: Folder, statuses: [Status]) -> Tally {
 
 pub fn Tally.total(self) -> Int { @passed + @current + @pending + @unknown }
 
-// A branch that's `:passed` is finished. One with an unreadable folder may have files that the
+// A branch that's `:passed` is finished. One with an unreadable name may have files that the
 // survey lacks, so it's never called finished or pending.
 pub fn branch_status(folder: Folder, statuses: [Status]) -> Status {
   require folder.first_file <= folder.files_end <= statuses.size
   spec files = statuses[folder.first_file..folder.files_end]
   claim (result == :passed)
-    == (folder.unreadable_folders == 0 and files.all(status => status == :passed))
+    == (folder.unreadable_names == 0 and files.all(status => status == :passed))
   claim (result == :current) == files.has(:current)
   claim if result == :pending { files.all(status => status == :pending) }
 
   tally = Tally.of_branch(folder, statuses)
   if tally.current > 0 { return :current }
-  if folder.unreadable_folders > 0 { return :unknown }
+  if folder.unreadable_names > 0 { return :unknown }
   if tally.passed == tally.total() { return :passed }
   if tally.pending == tally.total() { :pending } else { :unknown }
 }
