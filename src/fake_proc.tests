@@ -12,6 +12,12 @@ pub fn start_process(pid: Int, started: Int = 500, flags: Int = 0) {
   )
 }
 
+// A thread has a folder of its own in /proc, though a listing doesn't show it.
+pub fn start_thread(pid: Int, thread: Int, flags: Int = 0) {
+  start_process(thread, started: 600, flags: flags)
+  io.make_folders("/proc/{pid}/task/{thread}")
+}
+
 pub fn open_in(pid: Int, descriptor: Int, target: Path, offset: Int = 0, flags: Str = "0100000") {
   io.remove("/proc/{pid}/fd/{descriptor}")
   file_details.make_symlink(target, "/proc/{pid}/fd/{descriptor}")

@@ -1,5 +1,5 @@
 import system { FakeDisk }
-import ./fake_proc { open_in, start_process }
+import ./fake_proc { open_in, start_process, start_thread }
 
 fn disk_with_files() -> FakeDisk {
   var disk = FakeDisk.new()
@@ -110,6 +110,15 @@ test "a process has ended if it's gone, exiting or replaced" {
   }
 
   expect sampled(watched, "/in") == "ended"
+}
+
+test "a process whose main thread has ended is still running" {
+  start_process(7)
+  start_thread(7, 8)
+  watched = attach(7)
+  start_process(7, flags: exiting)
+  open_in(8, 3, "/in/a")
+  expect sampled(watched, "/in") == "a@0"
 }
 
 test "a missing or hidden process is refused, and a hidden child is reported" {
