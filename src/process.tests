@@ -121,6 +121,26 @@ test "a process whose main thread has ended is still running" {
   expect sampled(watched, "/in") == "a@0"
 }
 
+// Only a running thread shows the process's files. Process 7 is a child of 6.
+test "a process is seen for as long as any of its threads is running" (is_running: [Bool; 3]) {
+  start_process(6)
+  io.save("/proc/6/task/6/children", "7 ")
+  start_process(7)
+  watched = attach(7)
+  for at, runs in is_running {
+    flags = if runs { 0 } else { exiting }
+    if at == 0 { start_process(7, flags: flags) } else { start_thread(7, 7 + at, flags) }
+    if runs { open_in(7 + at, 3, "/in/a") }
+  }
+
+  if is_running.has(true) {
+    for each_way in [watched, attach(7), attach(6)] { expect sampled(each_way, "/in") == "a@0" }
+  } else {
+    expect sampled(watched, "/in") == "ended" and attach(6).sample("/in") == Sample {}
+    expect attach(7) fails :no_such_process(7)
+  }
+}
+
 test "a missing or hidden process is refused, and a hidden child is reported" {
   for pid in [7, 8] { start_process(pid) }
   io.save("/proc/7/task/7/children", "8 ")
