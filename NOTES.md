@@ -53,7 +53,8 @@
 - The files that were sighted last stay current until another is, since the copy may have died in one.
 - While a current file's offset is 0, the time range covers both that it's unstarted and that it's all
   but finished, since some copies never move an offset.
-- When the process ends, the counts stay as they were last seen, since it may have failed.
+- The process has ended when all its threads have. The counts then stay as they were last seen, since
+  it may have failed.
 - The report warns after 5 s with no new file or offset, and while a descendant won't show its files.
 - Alphabetical order ignores case and punctuation, as en_US does for ASCII names. Other characters
   sort by their bytes.

@@ -71,7 +71,9 @@ pub fn Watched.sample(edit self, folder: [u8]) -> Sample? {
 }
 
 fn Watched.open_files(edit self, pid: Pid, prefix: [u8]) -> List<OpenFile> {
-  io.list_names("/proc/{pid}/fd").filter_map(descriptor => @open_file(pid, descriptor, prefix))
+  thread = running_thread(pid) else return []
+  io.list_names("/proc/{thread}/fd")
+    .filter_map(descriptor => @open_file(thread, descriptor, prefix))
 }
 
 // The descriptor may be closed, or stand for another file, by the time of each read. So its details
@@ -150,7 +152,7 @@ fn info_field(info: [u8], name: Str, radix: Int) -> Int? {
 // Each thread has its own list.
 fn children_of(pid: Pid) -> List<Pid> {
   var children = List<Pid>()
-  for thread in io.list_names("/proc/{pid}/task") {
+  for thread in threads_of(pid) {
     listed = read_if_there("/proc/{pid}/task/{thread}/children") else continue
     children.append(listed.words().filter_map(word => Pid.of(try word.to_int())))
   }
@@ -158,11 +160,36 @@ fn children_of(pid: Pid) -> List<Pid> {
   children
 }
 
+fn threads_of(pid: Pid) -> List<Pid> {
+  names = io.list_names("/proc/{pid}/task") catch io.Error { reason: :missing | :other, .. } {
+    return []
+  }
+
+  names.filter_map(name => Pid.of(try name.to_int()))
+}
+
+// The main thread may end before the others, and then only they show the process's files.
+fn running_thread(pid: Pid) -> Pid? {
+  if is_running(pid) { return pid }
+  for thread in threads_of(pid) {
+    if is_running(thread) { return thread }
+  }
+
+  none
+}
+
+fn is_running(thread: Pid) -> Bool {
+  stat_of(thread) is some(stat) and (stat.flags & exiting) == 0
+}
+
 // Returns none unless the process is running.
 fn identify(pid: Pid) -> ProcessStat? {
+  if running_thread(pid) is none { none } else { stat_of(pid) }
+}
+
+fn stat_of(pid: Pid) -> ProcessStat? {
   line = try read_if_there("/proc/{pid}/stat")
-  stat = parse_stat(line) else fail io.error("/proc/{pid}/stat", :invalid)
-  if (stat.flags & exiting) != 0 { none } else { stat }
+  parse_stat(line) else fail io.error("/proc/{pid}/stat", :invalid)
 }
 
 data ProcessStat { name: Text, flags: Int, started: Int }
