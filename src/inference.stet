@@ -142,7 +142,7 @@ fn Inference.status_if_closed(self, file: FileId) -> Status {
   if @remaining.all(candidate => candidate.has_ahead(file)) { :pending } else { :unknown }
 }
 
-spec fn Inference.all_put_behind(self, file: Int) -> Bool {
+pub spec fn Inference.all_put_behind(self, file: Int) -> Bool {
   @remaining.size > 0
     and every candidate in @remaining { puts_behind(candidate.ranking, @seen, file) }
 }

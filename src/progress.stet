@@ -41,6 +41,17 @@ pub fn Progress.time_still(self, now: MonotonicTime) -> Duration { now - (@moved
 pub fn Progress.census(self) -> (List<Status>, Tally) {
   claim result.1.passed + result.1.current + result.1.pending + result.1.unknown == @tree.files.size
 
+  // What's reported follows the rules, whatever order the copy is in, and if none remains.
+  claim result.0.size == @tree.files.size
+  claim result.1.passed == result.0.count(status => status == :passed)
+  claim every file, status in result.0 {
+    (status == :current) == tracker.has_file(@tracker.current, file)
+  }
+
+  claim every file, status in result.0 {
+    status != :passed or @tracker.inference.seen[file] or @tracker.inference.all_put_behind(file)
+  }
+
   statuses = @tracker.statuses()
   counts = Tally.of(statuses)
   (statuses, counts)

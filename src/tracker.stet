@@ -26,7 +26,7 @@ pub type Tracker {
   claim every file in @newest { has_file(@current, file) }
   claim if @found_open is none { @current.is_empty() }
 
-spec fn has_file(open: [Reading], file: Int) -> Bool {
+pub spec fn has_file(open: [Reading], file: Int) -> Bool {
   any reading in open { reading.file == file }
 }
 
