@@ -2,18 +2,25 @@
 
 ## Open questions
 - **What if the copy follows an order that isn't on the list?** A listed order may fit for a while,
-  and files are then counted as passed on its word. The spec allows that, so the display always names
-  orders that its counts rest on.
-- **What if the copy works on many files at once, or goes through the tree twice?** It then
-  contradicts every order. The tool counts only what it has seen, and gives no time.
-- **What if the copy follows symbolic links, as `cp -L` does?** A link's target in the tree then looks
-  like a sighting of that target. The counts may jump ahead, until the next sighting drops the order.
-  The copy is assumed not to follow links.
+  and files are then counted as passed on its word, so whole branches can wrongly be called finished.
+  The spec allows that, so the display always names orders that its counts rest on. Two such copies
+  are easy to meet: `find` sorts a folder of over 10,000 names by inode and no other, and `cp` puts a
+  bind mount from the same disk where the survey doesn't expect it.
+- **What if the copy works on many files at once, or goes through the tree twice?** Until a sighting
+  contradicts every order, the files behind the farthest worker are counted as passed. After that the
+  tool counts only what it has seen, and gives no time. It could hold back every file that comes after
+  one that's still open, but a script that holds one file open would then stop the count.
+- **What if the copy follows symbolic links, as `cp -L` and most scripts do?** A link's target in the
+  tree then looks like a sighting of that target. The counts may jump ahead, until the next sighting
+  drops the order. The copy is assumed not to follow links. The tool could ignore every link's target,
+  but one link such as `latest` would then hide a whole branch from it.
 - **What if the process reads a file of the source for its own ends, after the tool has attached?**
   Nothing in /proc tells a list of names or a settings file from one that's being copied. It's a
   sighting, as a link's target is, so the counts may jump ahead and the true order be dropped. Three
   kinds are told apart: a file that's open in the first sample, one that's being written, and a
   shell's script, except for some microseconds while the shell starts.
+- **Should the user be able to say whether the copy skips holes and hard links?** The time range covers
+  both, so with 30 hard-linked snapshots ahead, its limits are over 30 times apart.
 
 ## Rules that must always hold
 1. An order that a sighting contradicts is dropped for good, and no other order is.
@@ -49,6 +56,8 @@
   sighting, and the costs are then learned afresh.
 - A script that sh, ash, bash, dash, ksh, mksh or zsh has been seen running is never current or
   sighted, even when the copy reaches it.
+- A script that starts a program for each tiny, cached file may go unsighted, since each is open for
+  only some microseconds.
 - Files that first appear in the same sample don't contradict each other.
 - The files that were sighted last stay current until another is, since the copy may have died in one.
 - While a current file's offset is 0, the time range covers both that it's unstarted and that it's all

@@ -70,10 +70,10 @@ in one folder.
 - A file that was never sighted is passed only if every remaining order agrees, and never when none
   remains.
 - If the copy only moves forward through one of the orders, that order is kept all through the run,
-  and only files before the one that the copy is in, or died in, are called passed. Samples may miss
-  any file, and those of the first sample may be held, read or closed at any time. This assumes that
-  every other sampled file is one that the copy has been in since the sample before, and NOTES.md
-  says when that can be false.
+  and only files before the one that the copy is in, or died in, are called passed. Under an order by
+  inode, it may reach a mounted disk at any point. Samples may miss any file, and those of the first
+  sample may be held, read or closed at any time. This assumes that every other sampled file is one
+  that the copy has been in since the sample before. NOTES.md says when that can be false.
 - Passed, current, pending and unknown files add up to the survey's total.
 - A branch is finished exactly when all the files that the survey gives it are passed, and nothing in
   it was unreadable. Those are its own files and all its subfolders', so each branch within it is
@@ -83,7 +83,8 @@ A path that's looked up is proved to lead to a file of that name below that fold
 file is found by its path is only tested.
 
 **Only tested:**
-- That the survey holds what's on the disk, and the rankings, which are compared with a plain model.
+- That the survey holds what's on the disk, including which folders are mounts and what's unreadable.
+- The rankings, which are compared with a plain model, and which files they leave uncompared.
 - Reading /proc, which includes leaving out a shell's script and files that are being written.
   test/restore_scripts.py runs real scripts that keep themselves, a list of names or a log in the source.
 - That a file stops being current once the copy has moved on, and which one is shown as the position.
