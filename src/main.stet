@@ -16,6 +16,7 @@ data Options {
   source: cli.File,      // the folder that it copies from
   every: Interval = 1s,  // the time between reports
   limit: Interval?,      // stop watching after this long
+  follows_links: Bool,   // the copy follows symbolic links, as tar -h and cp -L do
 }
 
 type Interval = Duration where it > 0s, "has to be more than 0s"
@@ -55,7 +56,7 @@ fn main() -> u8 {
     // The process comes first, so that a wrong id doesn't have to wait for the survey.
     attached = process.attach(options.pid)
     real_path = system.raw_name_bytes(io.real_path(options.source.path()))
-    (attached, real_path, source.survey_folder(options.source.path()))
+    (attached, real_path, source.survey_folder(options.source.path(), options.follows_links))
   } catch e {
     return io.report(2, "copywatch: {e}")
   }

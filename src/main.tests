@@ -63,6 +63,28 @@ test "a mounted disk that cp hasn't reached isn't finished, and keeps its order"
   })
 }
 
+test "no branch is finished while the copy is in a link to a later one" with scenarios {
+  with_copy(() => {
+    for month in [10, 11, 12] {
+      for name in [2, 3, 1] { write_file("/all/2026-{month}/{name}", "1") }
+    }
+
+    file_details.make_symlink("2026-12", "/all/0-latest")
+    tool = start_command("7 /all --every 100ms --follows-links")
+    wait(100ms)
+
+    // The copy is in 0-latest, but /proc shows where that leads.
+    copy_each(["/all/2026-12/1", "/all/2026-12/2", "/all/2026-12/3"])
+    expect not tool.stdout().contains("finished")
+
+    copy_each(["/all/2026-10/1", "/all/2026-10/2", "/all/2026-10/3", "/all/2026-11/1"])
+    expect tool.stdout().ends_with(
+      "  ✓ finished 0-latest/ 2026-10/\n  ▶ current  2026-11/  0 of 3 files passed\n"
+        + "  · pending  2026-12/\n"
+    )
+  })
+}
+
 test "the first report comes soon, and the last at the time limit" with scenarios {
   with_copy(() => {
     result = run_command("7 /in --every 2s --for 4s")

@@ -9,7 +9,7 @@ const time_between_notes = 5s
 
 // A file or subfolder that can't be read is logged, and marked in the survey. A long survey logs
 // how far it has got.
-pub fn survey_folder(path: Path) -> Survey {
+pub fn survey_folder(path: Path, _follows_links: Bool = false) -> Survey {
   top = io.Folder.open_to_read(path)
   top_entries = entries_of(top)
   var names = top_entries.size, noted_at = Clock.monotonic()
