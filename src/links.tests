@@ -1,0 +1,163 @@
+// These tests draw a source with links on a fake disk, and compare the tool with a plain model of a
+// copy that follows them.
+import file_details
+import io
+import system { FakeDisk }
+import ./orders
+import ./process { OpenFile, Sample }
+import ./progress { Progress }
+import ./source
+import ./trees { path_text }
+
+with Fs, Disk, FileInfo, FileControl = FakeDisk.new()
+
+table Spot | path: Str {
+  top      | "/w/in"
+  first    | "/w/in/a"
+  nested   | "/w/in/a/b"
+  last     | "/w/in/c"
+  outside  | "/w/out"
+  far      | "/w/out/d"
+  above    | "/w"
+}
+
+// A number picks one of the items, and one past the last picks a name that isn't there.
+type Content = file | hard_link(u8) | link_to_item(u8) | link_to_folder(Spot)
+data Item { spot: Spot, content: Content }
+type Items = List<Item> where it.size <= 8
+
+fn picked(items: [Item], number: u8) -> Int { Int(number) % (items.size + 1) }
+
+// The names sort before, between and after those of the folders.
+fn name_of(at: Int) -> Text { "{["0", "b", "z"][at % 3]}{at}" }
+
+fn path_of(items: [Item], at: Int) -> Text {
+  "{items.get(at)?.spot.path else "/w/gone"}/{name_of(at)}"
+}
+
+// The item that first made the file. It has one byte more than that number.
+fn original_of(items: [Item], at: Int) -> Int {
+  :hard_link(number) = items[at].content else return at
+  other = picked(items, number)
+  if other < at and items[other].content == :file { other } else { at }
+}
+
+fn make_world(items: [Item]) {
+  for spot in Spot.all { io.make_folders(system.any_path(spot.path)) }
+  for at, item in items {
+    path = system.any_path(path_of(items, at))
+    match item.content {
+      :link_to_folder(spot) => file_details.make_symlink(system.any_path(spot.path), path)
+      :link_to_item(number) => {
+        file_details.make_symlink(system.any_path(path_of(items, picked(items, number))), path)
+      }
+      else => if original_of(items, at) == at {
+        io.save(path, "x".repeat(at + 1))
+      } else {
+        file_details.make_hard_link(system.any_path(path_of(items, original_of(items, at))), path)
+      }
+    }
+  }
+}
+
+type End = file(Int) | folder(Spot) | nowhere
+
+fn end_of(items: [Item], start: Int) -> End {
+  var at = start
+  for _ in 0..items.size {
+    match (items.get(at) else return :nowhere).content {
+      :link_to_item(number) => at = picked(items, number)
+      :link_to_folder(spot) => return :folder(spot)
+      else => return :file(at)
+    }
+  }
+
+  :nowhere
+}
+
+// A name that the copy comes to, and the item that it then opens.
+data Visit { path: Text, opens: Int?, is_by_link: Bool }
+
+fn visits_below(items: [Item], inside: [Spot], prefix: Str, is_by_link: Bool) -> List<Visit> {
+  here = inside[inside.size - 1]
+  var visits = List<Visit>()
+  for spot in Spot.all {
+    (parent, some(name)) = spot.path.cut_last('/') else continue
+    if parent == here.path {
+      visits.append(visits_below(items, inside + [spot], "{prefix}{name}/", is_by_link))
+    }
+  }
+
+  for at, item in items {
+    if item.spot != here { continue }
+    path = "{prefix}{name_of(at)}"
+    match end_of(items, at) {
+      :folder(spot) if not inside.has(spot) => {
+        visits.append(visits_below(items, inside + [spot], "{path}/", true))
+      }
+      :file(end) => visits.push(Visit { path, opens: end, is_by_link: is_by_link or end != at })
+      else => visits.push(Visit { path, opens: none, is_by_link })
+    }
+  }
+
+  visits
+}
+
+fn visits_of(items: [Item]) -> List<Visit> { visits_below(items, [:top], "", false) }
+
+test "the survey has each name that a copy through links comes to, at the size that it reads" (
+  items: Items,
+) {
+  make_world(items)
+  tree = source.survey_folder("/w/in", true)
+  expected = visits_of(items).map(visit => {
+    (visit.path, visit.opens.map(at => original_of(items, at) + 1) else 0)
+  })
+
+  expect List.filled_by(tree.files.size, file => (path_text(tree, file), tree.sizes[file])).sorted()
+    == expected.sorted()
+  expect tree.total_bytes == expected.sum(each => each.1) and tree.top.unreadable_names == 0
+}
+
+// /proc has the real path of what the copy opens.
+fn sample_at(items: [Item], visit: Visit) -> Sample {
+  path = path_of(items, visit.opens else return Sample {})
+  below = path.strip_prefix("/w/in/") else return Sample {}
+  Sample { files: [OpenFile { path: copy below.bytes, offset: 0 }] }
+}
+
+test "a copy that follows links is never misreported, whatever its order" (
+  items: Items,
+  order: u8,
+  is_missed: [Bool; 8],
+) {
+  make_world(items)
+  tree = source.survey_folder("/w/in", true)
+  visits = visits_of(items)
+  linked = visits
+    .filter(visit => visit.is_by_link)
+    .filter_map(visit => original_of(items, try visit.opens))
+  rankings = orders.rank_known_orders(tree)
+  truth = rankings[Int(order) % rankings.size]
+
+  var progress = Progress.new(tree), sighted = List<Int>()
+  progress.observe(Sample {}, Clock.monotonic())
+  for rank, open in List
+      .filled_by(tree.files.size, file => file)
+      .sorted_by(file => truth.ranks[file]) {
+    visit = visits.first_where(each => each.path == path_text(tree, open)) else continue
+    if is_missed[rank % 8] { continue }
+    progress.observe(sample_at(items, visit), Clock.monotonic())
+    if visit.opens is some(at) and not linked.has(original_of(items, at)) { sighted.push(open) }
+
+    (statuses, counts) = progress.census()
+    expect counts.total() == tree.files.size
+    expect progress.tracker.inference.remaining.any(each => each.ranking.order == truth.order)
+    for file, status in statuses {
+      expect status != :passed or truth.ranks[file] < rank
+      expect (status == :current) == (sighted.last() == file)
+    }
+
+    expect progress.tracker.sightings == sighted.size
+  }
+}
