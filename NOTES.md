@@ -10,13 +10,9 @@
   contradicts every order, the files behind the farthest worker are counted as passed. After that the
   tool counts only what it has seen, and gives no time. It could hold back every file that comes after
   one that's still open, but a script that holds one file open would then stop the count.
-- **What if the copy follows symbolic links, as `cp -L` and most scripts do?** A link's target in the
-  tree then looks like a sighting of that target. The counts may jump ahead, until the next sighting
-  drops the order. The copy is assumed not to follow links. The tool could ignore every link's target,
-  but one link such as `latest` would then hide a whole branch from it.
 - **What if the process reads a file of the source for its own ends, after the tool has attached?**
   Nothing in /proc tells a list of names or a settings file from one that's being copied. It's a
-  sighting, as a link's target is, so the counts may jump ahead and the true order be dropped. Three
+  sighting, so the counts may jump ahead and the true order be dropped. Three
   kinds are told apart: a file that's open in the first sample, one that's being written, and a
   shell's script, except for some microseconds while the shell starts.
 - **Should the user be able to say whether the copy skips holes and hard links?** The time range covers
@@ -26,17 +22,22 @@
 1. An order that a sighting contradicts is dropped for good, and no other order is.
 2. A file that was never seen is called passed only if every remaining order says so, and never
    when no order remains.
-3. If the copy follows one of the known orders, I'm never told that it has passed a file that it
-   hasn't reached, is still in or died in.
-4. Passed, current, pending and unknown files add up to the survey's total.
+3. If the copy follows one of the known orders, and I've said rightly whether it follows links, I'm
+   never told that it has passed a file that it hasn't reached, is still in or died in.
+4. Passed, current, pending and unknown files add up to the survey's total, with `--follows-links` or
+   without.
 5. A branch is called finished only when every file in it is passed.
 6. The time range allows for tiny files ahead: few bytes left never means that little time is left.
 7. Watching never disturbs the copy: no file is changed, and no signal is sent.
+8. A file that a followed link leads to, or that's below a folder that one leads to, is never current
+   or sighted, under any of its names. It's passed only when every remaining order says so.
 
 ## Other rules
-- Anything but a folder counts as a file. Links, pipes and devices have 0 bytes, and no link below the
-  source is followed. Each name of a hard-linked file counts in full in the total, and so does a sparse
-  file.
+- Anything but a folder counts as a file. Pipes, devices and links that aren't followed have 0 bytes.
+  Each name of a hard-linked file counts in full in the total, and so does a sparse file.
+- A followed link is sorted by its own name and inode, and is never a mounted disk. A loop of links
+  leads nowhere. A link whose target can't be examined, or whose own real path is over 4 kB, is a name
+  that can't be examined.
 - For the time range, a file's holes are the bytes that take no room on the disk, which includes what
   compression saves. While the copy is in a file, its holes are taken to come last.
 - The survey enters other disks that are mounted below the source, and is taken once. Newer files are

@@ -33,6 +33,27 @@ The report is redrawn each second until the process ends. In a pipe or a file, e
 last. `--every 30s` sets the interval, and `--for 10s` stops early. The exit code is 2 if the process
 or the folder can't be watched, 1 if watching or printing fails, and otherwise 0.
 
+## Copies that follow links
+Give `--follows-links` if the copy follows the symbolic links in the source, as `tar -h`, `cp -L`,
+`rsync -L`, `find -L` and a script that opens each name do. The tool can't see that for itself. Leave
+it out for a copy that keeps links as links, such as `cp -a` or plain `tar`.
+
+Without the option no link is followed, and each is a file of 0 bytes. If the copy does follow one, it
+seems to be at the link's target. Branches that it hasn't begun can then be called finished, the time
+left is too short, and soon no order fits.
+
+With the option:
+- A link to a folder is a branch under the link's name, and a link to a file is a file of the target's
+  size, whether the target is inside the source or outside. What's reached twice counts twice, in the
+  totals and in the time.
+- A link that leads nowhere, or to a folder that the walk is already inside, stays a file of 0 bytes.
+- A file that a followed link leads to, or that's below a folder that one leads to, is never current
+  or sighted under any of its names, hard links included. It's passed only when every remaining order
+  says so.
+- So **the counts stand still while the copy is among such files,** and the report may warn that it
+  has seen no movement. They catch up at the next sighting. If such files come last, they're never
+  called passed.
+
 ## How it works
 It surveys the source folder, and then looks in /proc every 10 ms for files that the process or its
 descendants have open. A newly opened file is a *sighting*, unless the first sample had it or it's a

@@ -3,7 +3,7 @@
 import ./orders
 import ./pace { Span }
 import ./process { OpenFile }
-import ./survey { Contents, FileId, LinkId }
+import ./survey { Contents, FileId, Identity }
 import ./trees { id_of, tree_with_contents, tree_with_sizes }
 
 fn cost_of(size: Int, per_file: Duration) -> Duration { per_file + size / 100 * 1us }
@@ -140,7 +140,12 @@ test "the range holds the true time left, whichever holes and links the copy ski
       if snapshot > 0 and not storage.is_linked { continue }
       holes = if storage.is_sparse { 9 * batch.size } else { 0 }
       for n in 0..batch.count {
-        link_id: LinkId? = if storage.is_linked { LinkId { disk: number, inode: n } } else { none }
+        link_id: Identity? = if storage.is_linked {
+          Identity { disk: number, inode: n }
+        } else {
+          none
+        }
+
         path = "{snapshot}/{number}/{n}"
         files.push((path, Contents { size: batch.size + holes, holes, link_id }))
         read_size = batch.size + if skips_holes { 0 } else { holes }

@@ -3,16 +3,23 @@
 // A file's position in `Survey.files`. The files below any one folder have consecutive ids.
 pub type FileId = Size
 
-// One name in a folder's listing. Anything that isn't a folder counts as a file.
-pub data Entry { name: List<u8>, inode: Int, kind: Kind }
+// One name in a folder's listing. Anything that isn't a folder counts as a file. A link that's
+// followed keeps its own name and inode, and has its target's kind and identity.
+pub data Entry {
+  name: List<u8>,
+  inode: Int,
+  kind: Kind,
+  identity: Identity = Identity { disk: 0, inode: 0 },
+  is_followed: Bool = false,
+}
 
 // A mount is a folder that's on another disk than its parent. An unreadable name may be anything.
 pub type Kind = file(Contents) | folder | mount | unreadable
 
 // `holes` is how many of the bytes take no room on the disk. A file that has other names has a
 // `link_id`, which they share.
-pub data Contents { size: Int, holes: Int = 0, link_id: LinkId? = none }
-pub data LinkId { disk: Int, inode: Int }
+pub data Contents { size: Int, holes: Int = 0, link_id: Identity? = none }
+pub data Identity { disk: Int, inode: Int }
 
 // What a copy could sort an entry by. `listed_at` is its position in its folder's listing.
 pub data Label { name: List<u8>, inode: Int, listed_at: Size }
@@ -50,7 +57,11 @@ pub type Survey {
   pub readonly sizes: List<Int>,  // apart from `files`, since every estimate runs through them
   pub readonly total_bytes: Int,
   pub readonly skippable: List<Skippable>,
+  // By file, whether a followed link leads to it or to a folder above it, under any of its names.
+  // /proc doesn't tell which name such a file was opened by.
+  pub readonly is_unsightable: List<Bool>,
 }
+  claim @is_unsightable.size == @files.size
   claim @top.first_file == 0 and @top.files_end == @files.size
 
 // Sparse files can add up to more than an Int holds.
@@ -65,7 +76,10 @@ type Found {
   sizes: List<Int> = [],
   total_bytes: Int = 0,
   sparse: List<Skippable> = [],
-  linked: Map<LinkId, Skippable> = Map(),
+  linked: Map<Identity, Skippable> = Map(),
+  identities: List<Identity> = [],                    // by file
+  subfolders: List<(Identity, FileId, FileId)> = [],  // each one's `first_file` and `files_end`
+  link_targets: Set<Identity> = Set(),
 }
 
 // `list` is given a folder's path below the top, which is empty for the top itself. It returns the
@@ -73,15 +87,26 @@ type Found {
 pub fn Survey.new(list: fn([u8]) -> List<Entry>?) -> Survey {
   var found = Found {}
   top = found.add_folder("", Label { name: [], inode: 0, listed_at: 0 }, false, list)
-  Found { files, sizes, total_bytes, sparse, linked } = take found
+  is_unsightable = found.reached_by_links()
+  Found { files, sizes, total_bytes, sparse, linked, .. } = take found
   skippable = sparse + linked.filter_map((_, file) => {
     if file.names.size > 1 or file.holes > 0 { file } else { none }
   })
 
-  Survey { top, files, sizes, total_bytes, skippable }
+  Survey { top, files, sizes, total_bytes, skippable, is_unsightable }
 }
 
-fn Found.add_file(edit self, take label: Label, contents: Contents) {
+// A folder is listed once under each of its names, and a file may be new in any of those listings.
+fn Found.reached_by_links(self) -> List<Bool> {
+  var reached = copy @link_targets
+  for (identity, first_file, files_end) in @subfolders {
+    if @link_targets.has(identity) { reached.extend(@identities[first_file..files_end]) }
+  }
+
+  List.filled_by(@files.size, file => reached.has(@identities[file]))
+}
+
+fn Found.add_file(edit self, take label: Label, contents: Contents, identity: Identity) {
   @total_bytes = @total_bytes.checked_add(contents.size) else fail TooManyBytes {}
   if contents.link_id is some(id) {
     @linked.get_or_insert(id, Skippable { names: [], holes: contents.holes }).names
@@ -92,6 +117,7 @@ fn Found.add_file(edit self, take label: Label, contents: Contents) {
 
   @files.push(label)
   @sizes.push(contents.size)
+  @identities.push(identity)
 }
 
 fn Found.add_folder(
@@ -107,26 +133,29 @@ fn Found.add_folder(
 
   listing = list(path)
   var unreadable_names = if listing is none { 1 } else { 0 }
-  var entries = List<(Label, Kind)>()
+  var entries = List<(Label, Kind, Identity)>()
   for listed_at, entry in listing else [] {
-    entries.push((Label { name: entry.name, inode: entry.inode, listed_at }, entry.kind))
+    if entry.is_followed { @link_targets.add(entry.identity) }
+    entries.push(
+      (Label { name: entry.name, inode: entry.inode, listed_at }, entry.kind, entry.identity)
+    )
   }
 
   entries.sort_by(entry => entry.0.name[..])
 
   first_file = @files.size
-  var folders = List<(Label, Kind)>()
-  for (entry, kind) in take entries {
+  var folders = List<(Label, Kind, Identity)>()
+  for (entry, kind, identity) in take entries {
     match kind {
-      :folder | :mount => folders.push((entry, kind))
-      :file(contents) => @add_file(entry, contents)
+      :folder | :mount => folders.push((entry, kind, identity))
+      :file(contents) => @add_file(entry, contents, identity)
       :unreadable => unreadable_names += 1
     }
   }
 
   own_files_end = @files.size
   var subfolders = List<Folder>()
-  for (entry, kind) in take folders {
+  for (entry, kind, identity) in take folders {
     // Each subfolder begins where the last one ended.
     invariant own_files_end <= @files.size and fill(subfolders, own_files_end, @files.size)
 
@@ -136,6 +165,7 @@ fn Found.add_folder(
     below = joined(path, entry.name)
     subfolder = @add_folder(below, entry, kind == :mount, list)
     unreadable_names += subfolder.unreadable_names
+    @subfolders.push((identity, subfolder.first_file, subfolder.files_end))
     subfolders.push(subfolder)
   }
 

@@ -30,9 +30,11 @@ pub spec fn has_file(open: [Reading], file: Int) -> Bool {
   any reading in open { reading.file == file }
 }
 
-// The sample has this surveyed file.
+// The sample has this surveyed file, and no followed link leads to it.
 spec fn shows(tree: Survey, sampled: [OpenFile], file: Int) -> Bool {
-  any open in sampled { tree.find(open.path) is some(found) and found == file }
+  any open in sampled {
+    tree.find(open.path) is some(found) and found == file and not tree.is_unsightable[found]
+  }
 }
 
 spec fn Tracker.was_found_open(self, file: FileId) -> Bool {
@@ -126,7 +128,7 @@ fn offset_in(open: [Reading], file: FileId) -> Int? {
   open.first_where(reading => reading.file == file)?.offset
 }
 
-// Leaves out folders and files that are newer than the survey, and has each file once.
+// Leaves out folders, unsightable files and those newer than the survey, and has each file once.
 fn readings(tree: Survey, sampled: [OpenFile]) -> List<Reading> {
   claim every reading in result {
     reading.file < tree.files.size and shows(tree, sampled, reading.file)
@@ -139,13 +141,14 @@ fn readings(tree: Survey, sampled: [OpenFile]) -> List<Reading> {
   var offsets = Map<FileId, Int>()
   for open in sampled {
     file = tree.find(open.path) else continue
+    if tree.is_unsightable[file] { continue }
     edit offset = offsets.get_or_insert(file, 0)
     offset = max(offset, min(open.offset, tree.sizes[file]))  // The file may have grown.
   }
 
   // Without this step, the second claim takes a long search.
   prove every open in sampled {
-    if tree.find(open.path) is some(file) { offsets.has(file) }
+    if tree.find(open.path) is some(file) { tree.is_unsightable[file] or offsets.has(file) }
   }
 
   offsets.map((file, offset) => Reading { file, offset })

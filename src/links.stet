@@ -1,0 +1,62 @@
+// Follows symbolic links for the survey, as a copy such as `cp -L` does.
+import file_details
+import io
+import system
+import unix { Metadata }
+import ./survey { Identity }
+
+// A folder is at `rest` below `base`, which is the real path of the source, or of where the last
+// link on the way led. So `rest` has no link, and may be longer than a path can be.
+data Place { base: Text, rest: Text = "" }
+
+fn Place.child(self, name: Str) -> Place {
+  Place { base: @base, rest: if @rest.is_empty() { name } else { "{@rest}/{name}" } }
+}
+
+fn Place.path(self) -> Path { system.any_path("{@base}/{@rest}") }
+
+fn Place.open(self) -> io.Folder {
+  base = io.Folder.open_to_read(system.any_path(@base))
+  if @rest.is_empty() { base } else { base.subfolder(@rest) }
+}
+
+// The folders that the walk is inside, from the top down.
+pub type Trail { folders: List<(Place, Identity)> }
+
+pub fn Trail.new(top: Path) -> Trail {
+  place = Place { base: io.real_path(top) }
+  Trail { folders: [(place, identity_of(file_details.metadata_of(place.open())))] }
+}
+
+pub fn identity_of(details: Metadata) -> Identity {
+  Identity { disk: details.device, inode: details.inode }
+}
+
+fn Trail.place_of(self, name: Str) -> Place { @folders[@folders.size - 1].0.child(name) }
+
+// Opens a folder by its path below the top. The walk has to go depth first.
+pub fn Trail.enter(edit self, below: Str) -> io.Folder {
+  @folders.truncate(below.count("/") + 1)
+  var place = @place_of(below.cut_last('/').1 else below)
+  folder = place.open() catch io.Error { reason: :link, .. } {
+    place = Place { base: io.real_path(place.path()) }
+    place.open()
+  }
+
+  @folders.push((place, identity_of(file_details.metadata_of(folder))))
+  folder
+}
+
+// What a link in the folder that was entered last leads to. Returns none if it isn't to be
+// followed, since it leads nowhere or to a folder that the walk is inside.
+pub fn Trail.target_of(self, name: Str) -> Metadata? {
+  link = @place_of(name).path()
+  found = file_details.metadata(link, follow: true) catch io.Error { reason: :invalid, .. } {
+    // Links that form a loop lead nowhere. If the link's own path is too long, this fails too.
+    _ = file_details.metadata(link, follow: false)
+    return none
+  }
+
+  target = try found
+  if @folders.any(folder => folder.1 == identity_of(target)) { none } else { target }
+}
