@@ -161,3 +161,26 @@ test "a copy that follows links is never misreported, whatever its order" (
     expect progress.tracker.sightings == sighted.size
   }
 }
+
+test "a link whose target can't be examined is left out, and one to a device has no bytes" {
+  Fs.files["/secret/x"] = [1]
+  io.make_folders("/in")
+  file_details.make_symlink("/secret/x", "/in/denied")
+  file_details.make_symlink("/dev/null", "/in/device")
+  file_details.chmod("/secret", 0)
+
+  tree = source.survey_folder("/in", true)
+  expect tree.top.unreadable_names == 1 and tree.sizes == [0] and path_text(tree, 0) == "device"
+}
+
+test "a link to another disk is sorted by its own inode, and a disk below it is a mount" {
+  Fs.files["/disk/inner/x"] = []
+  Fs.mount("/disk")
+  Fs.mount("/disk/inner")
+  io.make_folders("/in")
+  file_details.make_symlink("../disk", "/in/link")
+
+  branch = source.survey_folder("/in", true).top.subfolders[0]
+  expect branch.label.inode == file_details.metadata("/in/link", follow: false)?.inode
+  expect not branch.is_mount and branch.subfolders[0].is_mount
+}

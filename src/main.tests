@@ -85,6 +85,27 @@ test "no branch is finished while the copy is in a link to a later one" with sce
   })
 }
 
+test "a link's target is never sighted, and a loop or a broken link has no bytes" with scenarios {
+  with_copy(() => {
+    for path in ["/all/a/x", "/all/a/y"] { write_file(path, "x".repeat(1000)) }
+    file_details.make_symlink("..", "/all/a/up")
+    file_details.make_symlink("nothing", "/all/gone")
+    file_details.make_symlink("a/x", "/all/one")
+    expect run_command("7 /all --for 10ms").stdout.starts_with("cp (7) in /all: 5 files, 2.0 kB\n")
+
+    tool = start_command("7 /all --every 100ms --follows-links")
+    wait(100ms)
+    copy_each(["/all/a/x"])
+    expect tool.stdout().starts_with("cp (7) in /all: 5 files, 3.0 kB\n")
+    expect not tool.stdout().contains("1 current") and not tool.stdout().contains("1 sighting")
+
+    copy_each(["/all/a/y"])
+    expect tool.stdout().contains(" 1 current, ") and tool.stdout().contains("\nNow        a/y (")
+    expect tool.stdout().contains(" after 1 sighting\n")
+      and not tool.stdout().contains("2 sightings")
+  })
+}
+
 test "the first report comes soon, and the last at the time limit" with scenarios {
   with_copy(() => {
     result = run_command("7 /in --every 2s --for 4s")

@@ -1,4 +1,4 @@
-import ./trees { SmallPath, generated_tree, tree_of }
+import ./trees { SmallPath, entry_of, generated_tree, tree_of }
 
 test "a survey counts files and bytes, and not folders" {
   tree = tree_of("b/y a b/c/z empty/")
@@ -26,4 +26,15 @@ test "an unreadable folder is counted in each folder above it" {
 test "sparse files that overflow the total are refused" {
   huge = Entry { name: copy "a".bytes, inode: 1, kind: :file(Contents { size: Int.max_value() }) }
   expect Survey.new(_ => [huge, Entry { ..huge, name: copy "b".bytes }]) fails TooManyBytes {}
+}
+
+test "a file that appears in a link's target while it's surveyed is unsightable too" {
+  tree = Survey.new(path => {
+    if path == "link".bytes { return [entry_of("old", 2)] }
+    if path == "real".bytes { return [entry_of("old", 2), entry_of("new", 3)] }
+    link = Entry { ..entry_of("link", 1, :folder), is_followed: true }
+    [entry_of("other", 4), link, entry_of("real", 1, :folder)]
+  })
+
+  expect tree.is_unsightable == [false, true, true, true]
 }

@@ -1,5 +1,5 @@
 // Builds surveys for tests.
-import ./survey { Contents, Entry, FileId, Survey }
+import ./survey { Contents, Entry, FileId, Identity, Kind, Survey }
 
 // A folder lists its names in the order that the paths first mention them. Inode numbers run the
 // other way. A folder named "locked" can't be read. Each that's named `mounted` is the top of a
@@ -13,7 +13,7 @@ pub fn tree_with_contents(files: [(Text, Contents)], mounted: Str = "") -> Surve
       (name, rest) = (path.bytes.strip_prefix(prefix) else continue).cut('/')
       if name.is_empty() or names.has(name) { continue }
       names.add(name)
-      kind: survey.Kind = if rest is none {
+      kind: Kind = if rest is none {
         :file(contents)
       } else if name == mounted.bytes {
         :mount
@@ -38,6 +38,10 @@ pub fn tree_with_sizes(files: [(Text, Int)], mounted: Str = "") -> Survey {
 // Takes paths with spaces between them. Each file has 100 bytes.
 pub fn tree_of(paths: Str, mounted: Str = "") -> Survey {
   tree_with_sizes(paths.words().map(path => (copy path, 100)), mounted)
+}
+
+pub fn entry_of(name: Str, inode: Int, kind: Kind = :file(Contents { size: 1 })) -> Entry {
+  Entry { name: copy name.bytes, inode, kind, identity: Identity { disk: 1, inode } }
 }
 
 pub fn id_of(tree: Survey, path: Str) -> FileId {
