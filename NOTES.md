@@ -63,6 +63,9 @@
 - The files that were sighted last stay current until another is, since the copy may have died in one.
 - While a current file's offset is 0, the time range covers both that it's unstarted and that it's all
   but finished, since some copies never move an offset.
+- Where a link is followed, the time range covers both that a copy with no movement has stalled and
+  that it's among files that can't be sighted. A hard-linked file that's reached twice is covered both
+  as read twice and as read once, as its other names are.
 - The process has ended when all its threads have. The counts then stay as they were last seen, since
   it may have failed.
 - The report warns after 5 s with no new file or offset, and while a descendant won't show its files.

@@ -66,13 +66,14 @@ pub data Estimate { time_left: Span, per_file: Span, per_megabyte: Span }
 
 // Returns none until a file is sighted or read further, and when no order remains.
 pub fn Forecast.estimate(self, tracker: Tracker, tree: Survey, now: MonotonicTime) -> Estimate? {
-  if @stretch_start is none { return none }
+  start = try @stretch_start
 
   // Some copies never move a file's offset. So a file that's still at 0 may have even its cost per
   // file still to pay, or be all but finished.
   unmoved = tracker.current.filter(reading => reading.offset == 0)
   unmoved_bytes = unmoved.sum(reading => tree.sizes[reading.file])
 
+  has_unsightable = tree.is_unsightable.has(true)
   var covered: Estimate? = none
   for (model, standing) in models(tracker, tree) {
     pace = @pace_so_far(model, standing, now)
@@ -85,6 +86,13 @@ pub fn Forecast.estimate(self, tracker: Tracker, tree: Survey, now: MonotonicTim
     if not unmoved.is_empty() {
       least_ahead = Work { ..standing.ahead, bytes: max(standing.ahead.bytes - unmoved_bytes, 0) }
       estimate = estimate.covering(Estimate.of(@timing_of(model).pace, least_ahead))
+    }
+
+    // Among unsightable files the copy seems to stall, so the current stretch may have gone on work
+    // that still counts as ahead.
+    if has_unsightable {
+      least = @timing_of(model).pace.time_for(standing.ahead).low - (now - start).float_seconds()
+      estimate.time_left.low = min(estimate.time_left.low, max(least, 0.0))
     }
 
     covered = covered?.covering(estimate) else estimate

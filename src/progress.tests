@@ -3,8 +3,8 @@
 import ./orders
 import ./pace { Span }
 import ./process { OpenFile }
-import ./survey { Contents, FileId, Identity }
-import ./trees { id_of, tree_with_contents, tree_with_sizes }
+import ./survey { Contents, Entry, FileId, Identity }
+import ./trees { entry_of, id_of, tree_with_contents, tree_with_sizes }
 
 fn cost_of(size: Int, per_file: Duration) -> Duration { per_file + size / 100 * 1us }
 
@@ -161,6 +161,49 @@ test "the range holds the true time left, whichever holes and links the copy ski
       expect range.low <= left and left <= (range.high else F64.infinity())
     }
   }, cut_short: cut_short)
+}
+
+// Each batch is a folder, and those that are marked are reached by a link.
+type LinkedBatches = List<(Batch, Bool)> where 1 <= it.size <= 4
+
+fn tree_with_links(batches: [(Batch, Bool)]) -> Survey {
+  Survey.new(path => {
+    number = path.to_int() else return List.filled_by(batches.size, at => {
+      Entry { ..entry_of("{at}", at, :folder), is_followed: batches[at].1 }
+    })
+
+    batch = batches[number].0
+    List.filled_by(batch.count, n => {
+      entry_of("{n}", (number + 1) * 10_000 + n, :file(Contents { size: batch.size }))
+    })
+  })
+}
+
+fn check_range_through_links(batches: [(Batch, Bool)]) {
+  play(tree_with_links(batches), 0s, true, (_, estimate, left) => {
+    if estimate?.time_left is some(range) {
+      expect range.low <= left and left <= (range.high else F64.infinity())
+    }
+  })
+}
+
+test "the range holds the true time left, whichever files can't be sighted" (
+  batches: LinkedBatches,
+) {
+  check_range_through_links(batches)
+}
+
+test "the time among files that can't be sighted isn't taken for a slower copy" {
+  check_range_through_links([(:tiny, false), (:tiny, true), (:tiny, true), (:tiny, true)])
+}
+
+test "files that can't be sighted count in the time while they're ahead" {
+  tree = tree_with_links([(:tiny, false), (:tiny, true), (:tiny, true), (:tiny, true)])
+  play(tree, 0s, true, (at, estimate, left) => {
+    if at == 2s {
+      expect estimate?.time_left.low is some(low) and low > left / 2.0
+    }
+  })
 }
 
 test "the range holds in a file whose offset stands still" {
