@@ -3,9 +3,8 @@
 ## Open questions
 - **What if the copy follows an order that isn't on the list?** A listed order may fit for a while,
   and files are then counted as passed on its word, so whole branches can wrongly be called finished.
-  The spec allows that, so the display always names orders that its counts rest on. Two such copies
-  are easy to meet: `find` sorts a folder of over 10,000 names by inode and no other, and `cp` puts a
-  bind mount from the same disk where the survey doesn't expect it.
+  The spec allows that, so the display always names orders that its counts rest on. One such copy
+  is `cp`, which puts a bind mount from the same disk where the survey doesn't expect it.
 - **What if the copy works on many files at once, or goes through the tree twice?** Until a sighting
   contradicts every order, the files behind the farthest worker are counted as passed. After that the
   tool counts only what it has seen, and gives no time. It could hold back every file that comes after
@@ -42,9 +41,9 @@
   compression saves. While the copy is in a file, its holes are taken to come last.
 - The survey enters other disks that are mounted below the source, and is taken once. Newer files are
   ignored.
-- Under an order by inode, a disk with no sighting stays unknown, and the time range covers both that
-  it's done and that it's ahead. The files after a disk's last sighting stay unknown too, and once two
-  disks have had sightings, no file is pending.
+- Under an order by inode, or in a batch that `find` sorts, a disk with no sighting stays unknown, and
+  the time range covers both that it's done and that it's ahead. The files after a disk's last sighting
+  stay unknown too, and once two disks have had sightings, no file is pending.
 - A subfolder that can't be listed, or a name that can't be examined, is logged and left out. The
   report warns of it, no branch that holds it is finished, and the exit code is still 0.
 - A file whose real path is over 4 kB is counted, but is never sighted.

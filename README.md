@@ -16,7 +16,7 @@ cp (3813) in /backup: 1,000,000 files, 449.8 MB
 Now        etc/d94/f755.dat (90 B)
 Time left  50 s to 107 s
 Costs      per file up to 83 µs, per MB up to 183 ms
-Orders     4 of 24 left after 428 sightings
+Orders     4 of 25 left after 428 sightings
            by inode, depth first
            by inode, files before folders
            by inode, folders before files; …
@@ -57,13 +57,15 @@ With the option:
 ## How it works
 It surveys the source folder, and then looks in /proc every 10 ms for files that the process or its
 descendants have open. A newly opened file is a *sighting*, unless the first sample had it or it's a
-shell's script. It tests 24 walking orders against these:
+shell's script. It tests 25 walking orders against these:
 
 - Each folder is sorted as listed (`tar`), by inode (`cp`), by name, by path or alphabetically, and
   walked depth first, files before folders, folders before files or level by level.
 - Four more have a top level that the shell sorted, as in `cp -a source/* target`.
-- A disk that's mounted below the source hides the inode that `cp` sorts it by. So an order by inode
-  compares files only within one disk.
+- The last is "as find lists, depth first". It takes each folder's names as they're listed, in batches
+  of 100,000, and sorts a batch by inode if it has over 10,000. A subfolder is one name.
+- A disk that's mounted below the source hides the inode that `cp` or `find` sorts it by. So an order
+  that sorts it by inode doesn't compare its files with any others.
 
 | A file is | If |
 |-|-|

@@ -1,13 +1,15 @@
 // These tests compare the known orders with a plain model of find, on folders of its real limits.
-import ./orders { Ranking }
+import ./orders { Order, Ranking }
 import ./survey { Contents, Entry, Kind, Survey }
 import ./trees { id_of }
+
+fn inode_at(listed_at: Int) -> Int { (listed_at + 1) * 77_773 % 200_003 }
 
 // Each name is its position in the listing, and the inodes are scattered.
 fn listing_of(count: Int) -> List<Entry> {
   List.filled_by(count, at => Entry {
     name: copy "{at}".bytes,
-    inode: (at + 1) * 77_773 % 200_003,
+    inode: inode_at(at),
     kind: :file(Contents { size: 0 }),
   })
 }
@@ -78,4 +80,36 @@ test "a known order has each file in find's turn, whatever the sizes of the fold
 ) {
   set_time_limit(120s)
   check_find(outer.names, odd, Int(odd_at) % outer.names, inner.names)
+}
+
+// The order's ranking of one folder of files, as their positions in its listing.
+fn find_visits(count: Int) -> List<Int> {
+  listing = listing_of(count)
+  tree = Survey.new(_ => listing)
+  order = Order { top: :find, sorting: :find, shape: :depth_first }
+  ranking =
+    orders.rank_known_orders(tree).first_where(each => each.order == order) else panic("it's known")
+  List
+    .filled_by(count, file => file)
+    .sorted_by(file => ranking.ranks[file])
+    .map(file => tree.files[file].listed_at)
+}
+
+fn as_listed(start: Int, end: Int) -> List<Int> { List.filled_by(end - start, at => start + at) }
+
+fn by_inode(start: Int, end: Int) -> List<Int> {
+  as_listed(start, end).sorted_by(at => inode_at(at))
+}
+
+test "each batch of 100,000 names is sorted by itself, if it has over 10,000" {
+  set_time_limit(120s)
+  expect find_visits(10_000) == as_listed(0, 10_000)
+  expect find_visits(10_001) == by_inode(0, 10_001)
+  expect find_visits(110_000) == by_inode(0, 100_000) + as_listed(100_000, 110_000)
+  expect find_visits(110_001) == by_inode(0, 100_000) + by_inode(100_000, 110_001)
+}
+
+test "a disk is unplaced only if its own batch is sorted" {
+  set_time_limit(120s)
+  check_find(110_000, :mount, each(99_999, 100_000), 5)
 }

@@ -45,12 +45,12 @@ test files_that_are {
 test "files in one sample, or a file that's opened twice, contradict nothing" {
   var inference = start(tree_of("a b c"))
   inference.sight([2, 0])
-  expect inference.remaining.size == 24
+  expect inference.remaining.size == 25
 
   inference = start(tree_of("a b c"))
   inference.sight([1])
   inference.sight([1])
-  expect inference.remaining.size == 24
+  expect inference.remaining.size == 25
 }
 
 test "a copy in a known order is never misreported, whichever folders are disks" (

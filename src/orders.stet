@@ -8,6 +8,22 @@ pub table Sorting | text: Str {
   name            | "by name"
   path            | "by path"
   dictionary      | "alphabetically"
+  find            | "as find lists"
+}
+
+// find takes a folder's listing in batches, and sorts only the large ones, by inode.
+const find_batch = 100_000
+const largest_unsorted_batch = 10_000
+
+fn Sorting.goes_by_inode(self, folder: Folder, entry: Label) -> Bool {
+  match self {
+    :inode => true
+    :find => {
+      batch_start = entry.listed_at / find_batch * find_batch
+      min(folder.listed_names - batch_start, find_batch) > largest_unsorted_batch
+    }
+    :listing | :name | :path | :dictionary => false
+  }
 }
 
 // When the walk enters a folder's subfolders.
@@ -31,7 +47,11 @@ pub Order is Shown {
 pub fn known_orders() -> List<Order> {
   var orders = List<Order>()
   for shape in Shape.all {
-    for sorting in Sorting.all { orders.push(Order { top: sorting, sorting, shape }) }
+    for sorting in Sorting.all {
+      if sorting != :find or shape == :depth_first {
+        orders.push(Order { top: sorting, sorting, shape })
+      }
+    }
   }
 
   for top in [Sorting.name, :dictionary] {
@@ -91,7 +111,7 @@ fn zones_of(tree: Survey, order: Order) -> List<u32> {
 fn mounts_sorted_by_inode(folder: Folder, here: Sorting, below: Sorting) -> List<(FileId, FileId)> {
   var mounts = List<(FileId, FileId)>()
   for subfolder in folder.subfolders {
-    if subfolder.is_mount and here == :inode {
+    if subfolder.is_mount and here.goes_by_inode(folder, subfolder.label) {
       mounts.push((subfolder.first_file, subfolder.files_end))
     }
 
@@ -118,22 +138,30 @@ fn sorted_children(tree: Survey, folder: Folder, sorting: Sorting) -> List<Child
   for at in 0..folder.subfolders.size { children.push(:folder(at)) }
 
   children.sort_by(child => match child {
-    :file(file) => sort_key(tree.files[file], "", sorting)
-    :folder(at) => sort_key(folder.subfolders[at].label, "/", sorting)
+    :file(file) => sort_key(folder, tree.files[file], "", sorting)
+    :folder(at) => sort_key(folder, folder.subfolders[at].label, "/", sorting)
   })
 
   children
 }
 
 // Ties, as between hard links, stay as they're listed.
-fn sort_key(label: Label, path_suffix: Str, sorting: Sorting) -> (Int, List<u8>, Int) {
-  match sorting {
-    :listing => (0, [], label.listed_at)
-    :inode => (label.inode, [], label.listed_at)
-    :name => (0, label.name, label.listed_at)
-    :path => (0, concat([label.name, path_suffix]), label.listed_at)
-    :dictionary => (0, dictionary_key(label.name), label.listed_at)
+fn sort_key(
+  folder: Folder,
+  label: Label,
+  path_suffix: Str,
+  sorting: Sorting,
+) -> (Int, Int, List<u8>, Int) {
+  batch = if sorting == :find { label.listed_at / find_batch } else { 0 }
+  inode = if sorting.goes_by_inode(folder, label) { label.inode } else { 0 }
+  name: List<u8> = match sorting {
+    :listing | :inode | :find => []
+    :name => label.name
+    :path => concat([label.name, path_suffix])
+    :dictionary => dictionary_key(label.name)
   }
+
+  (batch, inode, name, label.listed_at)
 }
 
 // Sorts ASCII names much as a locale such as en_US does: by their letters and digits, and then with

@@ -56,7 +56,7 @@ test zones {
 test "every order visits each file once" (paths: List<SmallPath>) {
   tree = generated_tree(paths)
   rankings = rank_known_orders(tree)
-  expect rankings.size == 24
+  expect rankings.size == 25
   for ranking in rankings {
     expect ranking.ranks.sorted() == List.filled_by(tree.files.size, rank => u32(rank))
   }
@@ -89,7 +89,7 @@ fn model_key(paths: [SmallPath], path: SmallPath, order: Order) -> List<(Int, In
       (
         group,
         match if depth == 0 { order.top } else { order.sorting } {
-          :listing => listed_at
+          :listing | :find => listed_at  // No folder here is large enough for find to sort.
           :inode => -listed_at
           :name => name_rank
           // a.c, a/, ab
@@ -103,7 +103,7 @@ fn model_key(paths: [SmallPath], path: SmallPath, order: Order) -> List<(Int, In
   key
 }
 
-test "each of the 24 orders agrees with a plain model" (drawn: List<SmallPath>) {
+test "each of the 25 orders agrees with a plain model" (drawn: List<SmallPath>) {
   // A name can't be both a file and a folder.
   var paths = List<SmallPath>()
   for path in drawn {

@@ -25,7 +25,7 @@ test "a copy whose order has been narrowed down" {
     Now        c/1 (40 B of 100 B)
     Time left  up to 5 s
     Costs      per file up to 800 ms, per MB up to 8000 s
-    Orders     12 of 24 left after 5 sightings
+    Orders     12 of 25 left after 5 sightings
                by name, depth first
                by name, files before folders
                by name, folders before files; …
@@ -66,7 +66,7 @@ test "a copy that hasn't been seen, in a tree that couldn't all be read" {
 
     Now        no file of this folder has been seen open
     Time left  not known yet
-    Orders     24 of 24 left after 0 sightings
+    Orders     25 of 25 left after 0 sightings
     Warning    the survey lacks 1 unreadable file or folder
     Warning    no movement seen for 3 min
 

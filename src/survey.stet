@@ -29,6 +29,7 @@ pub data Label { name: List<u8>, inode: Int, listed_at: Size }
 pub type Folder {
   pub readonly label: Label,
   pub readonly is_mount: Bool,
+  pub readonly listed_names: Size,  // how many its listing has, even if they're unreadable
   pub readonly first_file: FileId,
   pub readonly own_files_end: FileId,
   pub readonly files_end: FileId,
@@ -143,6 +144,7 @@ fn Found.add_folder(
 
   entries.sort_by(entry => entry.0.name[..])
 
+  listed_names = entries.size
   first_file = @files.size
   var folders = List<(Label, Kind, Identity)>()
   for (entry, kind, identity) in take entries {
@@ -172,6 +174,7 @@ fn Found.add_folder(
   Folder {
     label,
     is_mount,
+    listed_names,
     first_file,
     own_files_end,
     files_end: @files.size,

@@ -100,7 +100,7 @@ test "a copy in a known order is never misreported, whichever file is held open 
   if tree.files.is_empty() { return }
 
   // The copy goes by the listings, which are the same whether or not a disk is mounted.
-  truth = orders.rank_known_orders(generated_tree(paths))[Int(order) % 24]
+  truth = orders.rank_known_orders(generated_tree(paths))[Int(order) % 25]
   visits = List.filled_by(tree.files.size, file => file).sorted_by(file => truth.ranks[file])
   held = Int(held_choice) % tree.files.size
   var tracker = Tracker.new(tree), at = 0, found_open = List<FileId>(), farthest: FileId? = none

@@ -65,7 +65,7 @@ def watch(command, pauses, misses_start=False):
 
 
 def check_nothing_passed(report):
-    assert "\n0 passed, " in report and "24 of 24 left after 0 sightings" in report, report
+    assert "\n0 passed, " in report and "25 of 25 left after 0 sightings" in report, report
     assert "finished" not in report, report
 
 
