@@ -14,6 +14,11 @@ pub type Progress {
   forecast: Forecast = Forecast.new(),
 }
   claim @tracker.inference.seen.size == @tree.files.size
+  claim every file, is_unsightable in @tree.is_unsightable {
+    if is_unsightable {
+      not @tracker.inference.seen[file] and not tracker.has_file(@tracker.current, file)
+    }
+  }
 
 pub fn Progress.new(take tree: Survey) -> Progress {
   tracker = Tracker.new(tree)
@@ -50,6 +55,13 @@ pub fn Progress.census(self) -> (List<Status>, Tally) {
 
   claim every file, status in result.0 {
     status != :passed or @tracker.inference.seen[file] or @tracker.inference.all_put_behind(file)
+  }
+
+  // What a followed link leads to is never current, and only the orders can pass it.
+  claim every file, status in result.0 {
+    if @tree.is_unsightable[file] {
+      status != :current and (status == :passed) == @tracker.inference.all_put_behind(file)
+    }
   }
 
   statuses = @tracker.statuses()

@@ -81,6 +81,11 @@ pub fn Tracker.observe(edit self, tree: Survey, sampled: [OpenFile]) {
     if before.sights(tree, sampled, file) { @newest.has(file) }
   }
 
+  // No other file becomes current.
+  claim every reading in @current {
+    has_file(before.current, reading.file) or shows(tree, sampled, reading.file)
+  }
+
   claim before.found_open is none
     or @newest == before.newest
     or any file in 0..file_count { before.sights(tree, sampled, file) }

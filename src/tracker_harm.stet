@@ -20,7 +20,8 @@ spec fn Route.keeps_to_its_order(self) -> Bool {
 pub data Look { sample: Sample, now: MonotonicTime, position: Int }
 
 // Each file of a sample is one that the copy has been in since the sample before, unless the first
-// sample has it too. A sample may miss any files, and have any offsets.
+// sample has it too. A sample may miss any files, and have any offsets. It may have an unsightable
+// file at any time, since `shows` leaves those out.
 spec fn follows(tree: Survey, truth: Route, looks: [Look]) -> Bool {
   truth.turns.size == tree.files.size and every at in 1..looks.size {
     looks[at - 1].position <= looks[at].position and every file in 0..tree.files.size {
