@@ -35,8 +35,8 @@
 - Anything but a folder counts as a file. Pipes, devices and links that aren't followed have 0 bytes.
   Each name of a hard-linked file counts in full in the total, and so does a sparse file.
 - A followed link is sorted by its own name and inode, and is never a mounted disk. A loop of links
-  leads nowhere. A link whose target can't be examined, or whose own real path is over 4 kB, is a name
-  that can't be examined.
+  leads nowhere. A link whose target can't be examined is a name that can't be examined, and so may be
+  one that needs a path of over 4 kB to reach its target.
 - For the time range, a file's holes are the bytes that take no room on the disk, which includes what
   compression saves. While the copy is in a file, its holes are taken to come last.
 - The survey enters other disks that are mounted below the source, and is taken once. Newer files are

@@ -5,19 +5,33 @@ import system
 import unix { Metadata }
 import ./survey { Identity }
 
-// A folder is at `rest` below `base`, which is the real path of the source, or of where the last
-// link on the way led. So `rest` has no link, and may be longer than a path can be.
+// A name is at `rest` below `base`, which is the real path of the source, or of where the last
+// link on the way led. So only the end of `rest` can be a link. It may be longer than a path can
+// be.
 data Place { base: Text, rest: Text = "" }
 
 fn Place.child(self, name: Str) -> Place {
   Place { base: @base, rest: if @rest.is_empty() { name } else { "{@rest}/{name}" } }
 }
 
-fn Place.path(self) -> Path { system.any_path("{@base}/{@rest}") }
+fn Place.open_base(self) -> io.Folder { io.Folder.open_to_read(system.any_path(@base)) }
 
 fn Place.open(self) -> io.Folder {
-  base = io.Folder.open_to_read(system.any_path(@base))
-  if @rest.is_empty() { base } else { base.subfolder(@rest) }
+  if @rest.is_empty() { @open_base() } else { @open_base().subfolder(@rest) }
+}
+
+const longest_path = 4095
+
+// A path that leads where the link here does. If its own is too long, its target's may not be.
+fn Place.link_path(self) -> Path {
+  own = "{@base}/{@rest}"
+  if system.raw_name_bytes(own).size <= longest_path { return system.any_path(own) }
+  target = system.decode_file_name(file_details.link_target_in(@open_base(), @rest))
+  if target.starts_with("/") { return system.any_path(target) }
+
+  var from = own.cut_last('/').0, to = target[..]
+  while to.cut('/') is ("..", after) { (from, to) = (from.cut_last('/').0, after else "") }
+  system.any_path("{from}/{to}")
 }
 
 // The folders that the walk is inside, from the top down.
@@ -39,7 +53,7 @@ pub fn Trail.enter(edit self, below: Str) -> io.Folder {
   @folders.truncate(below.count("/") + 1)
   var place = @place_of(below.cut_last('/').1 else below)
   folder = place.open() catch io.Error { reason: :link, .. } {
-    place = Place { base: io.real_path(place.path()) }
+    place = Place { base: io.real_path(place.link_path()) }
     place.open()
   }
 
@@ -50,9 +64,9 @@ pub fn Trail.enter(edit self, below: Str) -> io.Folder {
 // What a link in the folder that was entered last leads to. Returns none if it isn't to be
 // followed, since it leads nowhere or to a folder that the walk is inside.
 pub fn Trail.target_of(self, name: Str) -> Metadata? {
-  link = @place_of(name).path()
+  link = @place_of(name).link_path()
   found = file_details.metadata(link, follow: true) catch io.Error { reason: :invalid, .. } {
-    // Links that form a loop lead nowhere. If the link's own path is too long, this fails too.
+    // Links that form a loop lead nowhere. If the path is too long, this fails too.
     _ = file_details.metadata(link, follow: false)
     return none
   }

@@ -184,3 +184,14 @@ test "a link to another disk is sorted by its own inode, and a disk below it is 
   expect branch.label.inode == file_details.metadata("/in/link", follow: false)?.inode
   expect not branch.is_mount and branch.subfolders[0].is_mount
 }
+
+test "a link that's too deep for a path still hides its target" {
+  Fs.files["/in/a/x"] = [1]
+  deep = List.filled(21, "d".repeat(200)).join("/")
+  top = io.Folder.open_to_edit("/in")
+  top.make_folders(deep)
+  file_details.make_symlink_below(top, "{deep}/link", "../".repeat(21) + each("a", "a/x"))
+
+  tree = source.survey_folder("/in", true)
+  expect tree.sizes == [1, 1] and tree.is_unsightable == [true, true]
+}
