@@ -6,8 +6,7 @@ import unix { Metadata }
 import ./survey { Identity }
 
 // A name is at `rest` below `base`, which is the real path of the source, or of where the last
-// link on the way led. So only the end of `rest` can be a link. It may be longer than a path can
-// be.
+// link on the way led. So only the last name of `rest` can be a link, however long it is.
 data Place { base: Text, rest: Text = "" }
 
 fn Place.child(self, name: Str) -> Place {

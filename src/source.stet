@@ -4,7 +4,7 @@ import io
 import system
 import unix { FileInfo, Metadata }
 import ./links { Trail, identity_of }
-import ./survey { Contents, Entry, Identity, Survey }
+import ./survey { Contents, Entry, Survey }
 
 const time_between_notes = 5s
 
@@ -46,43 +46,38 @@ fn entries_of(folder: io.Folder, trail: Trail?) -> List<Entry> {
   }
 
   disk = file_details.metadata_of(folder).device
-  var entries = List<Entry>()
-  for listed in take listing {
-    (details, target) = {
-      // A name that's missing has been removed since the listing.
-      own = file_details.metadata_in(folder, listed.text()) else continue
-      (
-        own,
-        if own.kind == :link and trail is some(walked) {
-          walked.target_of(listed.text())
-        } else {
-          none
-        },
-      )
-    } catch e {
+  listing.filter_map(listed => {
+    entry_in(folder, disk, listed, trail) catch e {
       log_left_out(e)
-      entries.push(Entry { name: listed.name, inode: 0, kind: :unreadable })
-      continue
+      Entry { name: listed.name, inode: 0, kind: :unreadable }
     }
+  })
+}
 
-    // A copy sorts a link by its own inode, so one that leads to another disk is no mount.
-    reached = target else details
-    kind: survey.Kind = match reached.kind {
-      :folder => if details.device == disk or target is not none { :folder } else { :mount }
-      :file => :file(contents_of(reached))
-      else => :file(Contents { size: 0 })
-    }
-
-    entries.push(Entry {
-      name: listed.name,
-      inode: details.inode,
-      kind,
-      identity: identity_of(reached),
-      is_followed: target is not none,
-    })
+// Returns none for a name that has been removed since the listing.
+fn entry_in(folder: io.Folder, disk: Int, listed: unix.Entry, trail: Trail?) -> Entry? {
+  own = try file_details.metadata_in(folder, listed.text())
+  target = if own.kind == :link and trail is some(walked) {
+    walked.target_of(listed.text())
+  } else {
+    none
   }
 
-  entries
+  // A copy sorts a link by its own inode, so one that leads to another disk is no mount.
+  details = target else own
+  kind: survey.Kind = match details.kind {
+    :folder => if own.device == disk or target is not none { :folder } else { :mount }
+    :file => :file(contents_of(details))
+    else => :file(Contents { size: 0 })
+  }
+
+  Entry {
+    name: listed.name,
+    inode: own.inode,
+    kind,
+    identity: identity_of(details),
+    is_followed: target is not none,
+  }
 }
 
 const block_bytes = 512
