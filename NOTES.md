@@ -1,21 +1,15 @@
 # Notes
 
 ## Open questions
-- **What if the copy follows an order that isn't on the list?** A listed order may fit for a while,
-  and files are then counted as passed on its word, so whole branches can wrongly be called finished.
-  The spec allows that, so the display always names orders that its counts rest on. One such copy
-  is `cp`, which puts a bind mount from the same disk where the survey doesn't expect it.
-- **What if the copy works on many files at once, or goes through the tree twice?** Until a sighting
-  contradicts every order, the files behind the farthest worker are counted as passed. After that the
-  tool counts only what it has seen, and gives no time. It could hold back every file that comes after
-  one that's still open, but a script that holds one file open would then stop the count.
-- **What if the process reads a file of the source for its own ends, after the tool has attached?**
-  Nothing in /proc tells a list of names or a settings file from one that's being copied. It's a
-  sighting, so the counts may jump ahead and the true order be dropped. Three
-  kinds are told apart: a file that's open in the first sample, one that's being written, and a
-  shell's script, except for some microseconds while the shell starts.
-- **Should the user be able to say whether the copy skips holes and hard links?** The time range covers
-  both, so with 30 hard-linked snapshots ahead, its limits are over 30 times apart.
+- **Should the time range also cover a copy that reads a link's target only once?** What's reached
+  twice counts twice, but `cp -aL`, and `tar -h` without `--hard-dereference`, store it the second time
+  as a hard link. For them the time left is too long while large targets are ahead.
+- **Are a file's hard links among "any of its names"?** They're taken to be. So a link such as `latest`,
+  to one of 30 hard-linked snapshots, hides the shared files of all 30. /proc does tell those names
+  apart, so they could safely be sighted.
+- **What if a link leads above a folder that the walk is inside, as one to the source's parent does?**
+  It's followed, and the walk then goes through that folder again, since only a link is ever stopped.
+  `cp -L` and `find -L` stop at the folder too, so for them the total is too high.
 
 ## Rules that must always hold
 1. An order that a sighting contradicts is dropped for good, and no other order is.
@@ -55,9 +49,7 @@
   or a list of names. If it's read further, the time left is worked out from it until the first
   sighting, and the costs are then learned afresh.
 - A script that sh, ash, bash, dash, ksh, mksh or zsh has been seen running is never current or
-  sighted, even when the copy reaches it.
-- A script that starts a program for each tiny, cached file may go unsighted, since each is open for
-  only some microseconds.
+  sighted, even when the copy reaches it. It can be missed for some microseconds while the shell starts.
 - Files that first appear in the same sample don't contradict each other.
 - The files that were sighted last stay current until another is, since the copy may have died in one.
 - While a current file's offset is 0, the time range covers both that it's unstarted and that it's all

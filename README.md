@@ -35,7 +35,7 @@ or the folder can't be watched, 1 if watching or printing fails, and otherwise 0
 
 ## Copies that follow links
 Give `--follows-links` if the copy follows the symbolic links in the source, as `tar -h`, `cp -L`,
-`rsync -L`, `find -L` and a script that opens each name do. The tool can't see that for itself. Leave
+`rsync -L`, `find -L` and a script that opens every name do. The tool can't see that for itself. Leave
 it out for a copy that keeps links as links, such as `cp -a` or plain `tar`.
 
 Without the option no link is followed, and each is a file of 0 bytes. If the copy does follow one, it
@@ -54,10 +54,27 @@ With the option:
   has seen no movement. They catch up at the next sighting. If such files come last, they're never
   called passed.
 
+## Limits
+- **A list or a settings file in the source can mislead the counts,** if it's opened after you attach,
+  as by `tar -T source/names`. It looks like a file that's being copied, so the counts may jump ahead,
+  and then no order fits. The way out is to attach again, once the copy is under way.
+- **So can a copy that doesn't go once through the files in a known order.** Branches may be called
+  finished too soon, until no order fits. After that, only files that were seen count as passed, and
+  there's no time. That can happen with:
+  - any order that isn't listed below, such as folders in reverse
+  - a bind mount from the same disk, which `cp` and `find` may reach sooner or later than expected
+  - several workers at once, where all that's behind the farthest one counts as passed
+  - a second pass, such as a check after the copy
+  - a copy that goes round a link to a folder that it's already inside, as `tar -h` does
+- **A script that starts a program for each tiny file may go unsighted,** since each file is open for
+  only some microseconds. The counts then stay unknown.
+- **There's no option to say whether the copy skips holes or hard links.** The time range covers both,
+  so with 30 hard-linked snapshots ahead, its ends are over 30 times apart.
+
 ## How it works
 It surveys the source folder, and then looks in /proc every 10 ms for files that the process or its
-descendants have open. A newly opened file is a *sighting*, unless the first sample had it or it's a
-shell's script. It tests 25 walking orders against these:
+descendants have open. A newly opened file is a *sighting*, unless the first sample had it, it's a
+shell's script or a followed link leads to it. It tests 25 walking orders against these:
 
 - Each folder is sorted as listed (`tar`), by inode (`cp`), by name, by path or alphabetically, and
   walked depth first, files before folders, folders before files or level by level.
@@ -82,21 +99,25 @@ wide until some have gone by. It's also wide while sparse or hard-linked files a
 covers both a copy that reads them in full and one that skips the holes and the further names.
 
 With a warm cache, a million files take about 4 s and 170 MB to survey, or twice that if they're all
-in one folder.
+in one folder. Following a million links takes about 11 s.
 
 ## What's checked
-**Proved,** given the samples and each order's ranking of the files:
-- A file is sighted exactly when a sample has it open, it isn't current already, and the first sample
-  didn't have it. Each open file is current, and so are those that were sighted last.
+**Proved,** given the samples, each order's ranking of the files, and which files the survey found that
+followed links lead to:
+- A file that a followed link leads to is never current or sighted, and is passed exactly when an order
+  remains and every remaining one puts it before a sighted file.
+- Any other file is sighted exactly when a sample has it open, it isn't current already, and the first
+  sample didn't have it. Each such file that's open is current, and so are those that were sighted last.
 - An order is dropped exactly when it puts a newly sighted file before one that was sighted earlier,
   and it never comes back.
 - A file that was never sighted is passed only if every remaining order agrees, and never when none
   remains.
 - If the copy only moves forward through one of the orders, that order is kept all through the run,
-  and only files before the one that the copy is in, or died in, are called passed. Under an order by
-  inode, it may reach a mounted disk at any point. Samples may miss any file, and those of the first
-  sample may be held, read or closed at any time. This assumes that every other sampled file is one
-  that the copy has been in since the sample before. NOTES.md says when that can be false.
+  and only files before the one that the copy is in, or died in, are called passed. It may reach a
+  mounted disk that's sorted by inode at any point. Samples may miss any file. Those of the first sample,
+  and those that followed links lead to, may be open at any time. This assumes that every other sampled
+  file is one that the copy has been in since the sample before. The limits above, or leaving out
+  `--follows-links`, can make that false.
 - Passed, current, pending and unknown files add up to the survey's total.
 - A branch is finished exactly when all the files that the survey gives it are passed, and nothing in
   it was unreadable. Those are its own files and all its subfolders', so each branch within it is
@@ -107,7 +128,10 @@ file is found by its path is only tested.
 
 **Only tested:**
 - That the survey holds what's on the disk, including which folders are mounts and what's unreadable.
-- The rankings, which are compared with a plain model, and which files they leave uncompared.
+- Following links, and finding the files that they lead to. Generated sources are compared with a plain
+  model, and test/links.py watches a real `tar -h`.
+- The rankings, which are compared with plain models, and which files they leave uncompared.
+  test/find.py watches a real `find`, if the disk is ext4.
 - Reading /proc, which includes leaving out a shell's script and files that are being written.
   test/restore_scripts.py runs real scripts that keep themselves, a list of names or a log in the source.
 - That a file stops being current once the copy has moved on, and which one is shown as the position.
