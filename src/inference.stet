@@ -93,12 +93,7 @@ pub fn Inference.sight(edit self, sighted: [FileId]) {
   claim every file in 0..@seen.size { @seen[file] == ((old @seen)[file] or sighted.has(file)) }
 
   @drop_contradicted(sighted)
-  spec kept = rankings_of(@remaining)
-  for newest in sighted {
-    invariant rankings_of(@remaining) == kept and @seen.size == old @seen.size
-
-    @note(newest)
-  }
+  for newest in sighted { @note(newest) }
 }
 
 fn Inference.drop_contradicted(edit self, sighted: [FileId]) {

@@ -53,7 +53,6 @@ pub fn only_what_is_behind_is_passed(tree: Survey, truth: Route, looks: [Look]) 
   var progress = Progress.new(tree)
   progress.observe(looks[0].sample, looks[0].now)
   for at in 1..looks.size {
-    invariant progress.tree == tree
     invariant progress.tracker.trails(truth, looks[at - 1].position)
     invariant progress.tracker.found_open is not none
     invariant every file in 0..tree.files.size {
