@@ -1,31 +1,42 @@
 # Notes
 
 ## Open questions
-- **Should the time range also cover a copy that reads a link's target only once?** What's reached
-  twice counts twice, but `cp -aL`, and `tar -h` without `--hard-dereference`, store it the second time
-  as a hard link. For them the time left is too long while large targets are ahead.
-- **Are a file's hard links among "any of its names"?** They're taken to be. So a link such as `latest`,
-  to one of 30 hard-linked snapshots, hides the shared files of all 30. /proc does tell those names
-  apart, so they could safely be sighted.
-- **What if a link leads above a folder that the walk is inside, as one to the source's parent does?**
-  It's followed, and the walk then goes through that folder again, since only a link is ever stopped.
-  `cp -L` and `find -L` stop at the folder too, so for them the total is too high.
+- **Is a folder shown if all of its files are left out,** as cache/ is by `--exclude 'cache/*'`? It
+  isn't, like any folder with no files, since it would be "finished" from the start. The branches
+  above it are marked "(part)".
+- **Does a kept link excuse a file that's left out under the link's name too?** It doesn't. With
+  `--exclude 2026-12 --exclude '*.tmp'` and a link to 2026-12, opening 2026-12/a.tmp gives the warning.
 
 ## Rules that must always hold
 1. An order that a sighting contradicts is dropped for good, and no other order is.
 2. A file that was never seen is called passed only if every remaining order says so, and never
    when no order remains.
-3. If the copy follows one of the known orders, and I've said rightly whether it follows links, I'm
-   never told that it has passed a file that it hasn't reached, is still in or died in.
-4. Passed, current, pending and unknown files add up to the survey's total, with `--follows-links` or
-   without.
-5. A branch is called finished only when every file in it is passed.
+3. If the copy follows one of the known orders, and I've said rightly what it takes and whether it
+   follows links, I'm never told that it has passed a file that it hasn't reached, is still in or died
+   in.
+4. Passed, current, pending and unknown files add up to the total of what's kept, with
+   `--follows-links` or without.
+5. A branch is called finished only when every kept file in it is passed.
 6. The time range allows for tiny files ahead: few bytes left never means that little time is left.
 7. Watching never disturbs the copy: no file is changed, and no signal is sent.
 8. A file that a followed link leads to, or that's below a folder that one leads to, is never current
    or sighted, under any of its names. It's passed only when every remaining order says so.
+9. A left-out file is never counted, current, sighted or passed, and a branch that lacks one is never
+   shown without "(part)".
+10. Leaving names out never changes how an order ranks the rest.
 
 ## Other rules
+- In a pattern or a PATH, several slashes count as one. In a PATH, a name that's `.` is ignored. The
+  pattern `./` matches nothing. `?` matches one UTF-8 character, or one byte that's no part of one.
+- A line of an `--exclude-from` file may end in CR LF, and its spaces are part of the pattern.
+- A PATH may itself be a link, even a broken one. One that can't be examined isn't refused, and is
+  warned of like any such name. So is a folder on the way that can't be listed, and the survey then
+  lacks the PATH.
+- A left-out link whose target can't be examined counts as a file.
+- The warning of a left-out file goes by the file's real path, and by the options alone. So it's given
+  for a file that's newer than the survey too, but never for a folder or a file outside the source.
+- Under the orders that take the paths as given, a mounted disk that's a PATH or is on the way to one
+  has a known place.
 - Anything but a folder counts as a file. Pipes, devices and links that aren't followed have 0 bytes.
   Each name of a hard-linked file counts in full in the total, and so does a sparse file.
 - A followed link is sorted by its own name and inode, and is never a mounted disk. A loop of links
@@ -55,11 +66,11 @@
 - While a current file's offset is 0, the time range covers both that it's unstarted and that it's all
   but finished, since some copies never move an offset.
 - Where a link is followed, the time range covers both that a copy with no movement has stalled and
-  that it's among files that can't be sighted. A hard-linked file that's reached twice is covered both
-  as read twice and as read once, as its other names are.
+  that it's among files that can't be sighted. A file that's reached twice is covered both as read each
+  time and as read only the first time. A copy that reads it once is taken to skip hard links too.
 - The process has ended when all its threads have. The counts then stay as they were last seen, since
   it may have failed.
 - The report warns after 5 s with no new file or offset, and while a descendant won't show its files.
 - Alphabetical order ignores case and punctuation, as en_US does for ASCII names. Other characters
   sort by their bytes.
-- Folders with no files aren't shown among the branches.
+- Folders with no kept files aren't shown among the branches.
