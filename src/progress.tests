@@ -193,6 +193,76 @@ test "the range holds the true time left, whichever files can't be sighted" (
   check_range_through_links(batches)
 }
 
+// Each folder holds the files of one of the batches. It's a link if an earlier one holds them too.
+type Folders = List<u8> where 1 <= it.size <= 4
+
+test "the range holds the true time left, whichever folders are reached twice" (
+  batches: [Batch; 3],
+  folders: Folders,
+  reads_once: Bool,
+) {
+  held = folders.map(choice => Int(choice) % batches.size)
+  tree = Survey.new(path => {
+    number = path.to_int() else return List.filled_by(held.size, at => {
+      Entry { ..entry_of("{at}", held[at], :folder), is_followed: held[..at].has(held[at]) }
+    })
+
+    batch = batches[held[number]]
+    List.filled_by(batch.count, n => {
+      entry_of("{n}", (held[number] + 1) * 10_000 + n, :file(Contents { size: batch.size }))
+    })
+  })
+
+  var unread = Map<FileId, Int>()
+  for at, folder in tree.top.subfolders {
+    if reads_once and held[..at].has(held[at]) {
+      for file in folder.first_file..folder.files_end { unread[file] = 0 }
+    }
+  }
+
+  play(tree, 0s, true, (_, estimate, left) => {
+    if estimate?.time_left is some(range) {
+      expect range.low <= left and left <= (range.high else F64.infinity())
+    }
+  }, cut_short: unread)
+}
+
+// a/ has 40 files of 10 MB, which take 4 s. v/ has one file of 50 MB, and 40 links to it.
+fn tree_with_repeats() -> Survey {
+  Survey.new(path => {
+    if path.is_empty() {
+      return [entry_of("a", 1, :folder), entry_of("v", 2, :folder)]
+    }
+
+    if path == "a".bytes {
+      return List.filled_by(40, n => entry_of("{n}", 100 + n, :file(Contents { size: 10_000_000 })))
+    }
+
+    List.filled_by(41, n => {
+      Entry { ..entry_of("{n}", 3, :file(Contents { size: 50_000_000 })), is_followed: n > 0 }
+    })
+  })
+}
+
+test "the range covers a copy that reads a twice-reached file once, and one that reads it again" {
+  tree = tree_with_repeats()
+  unread = List.filled_by(each(0, 40), n => id_of(tree, "v/{n + 1}"))
+  play(
+    tree,
+    0s,
+    true,
+    (at, estimate, left) => {
+      if at == 0s { return }
+      range = (estimate else panic("the copy has been sighted")).time_left
+      expect range.low <= left and left <= (range.high else F64.infinity())
+      if at == 4s {
+        expect range.low <= 1.0 and range.high is some(high) and high >= 20.5
+      }
+    },
+    cut_short: Map.of(unread, file => (file, 0)),
+  )
+}
+
 test "the time among files that can't be sighted isn't taken for a slower copy" {
   check_range_through_links([(:tiny, false), (:tiny, true), (:tiny, true), (:tiny, true)])
 }

@@ -25,7 +25,7 @@ pub fn measure(candidate: Candidate, tracker: Tracker, tree: Survey) -> List<(Ha
   in_full.done.bytes -= unread
   in_full.ahead.bytes += unread
 
-  Habit.all.map(habit => {
+  habits.possible_in(tree).map(habit => {
     var standing = in_full
     habit.for_each_skip(tree, ranking, (file, skipped) => {
       standing.add(side_of(file, ranking, reach), Work { files: 0, bytes: -skipped })

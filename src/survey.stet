@@ -49,8 +49,9 @@ spec fn fill(folders: [Folder], start: Int, end: Int) -> Bool {
     }
 }
 
-// A file that has holes, or several names in the survey.
-pub data Skippable { names: List<FileId>, holes: Int }
+// A file that has holes, or several names in the survey. Those are hard links, unless it's a
+// repeat: a file with one name on the disk, which followed links lead to.
+pub data Skippable { names: List<FileId>, holes: Int, is_repeat: Bool = false }
 
 pub type Survey {
   pub readonly top: Folder,
@@ -89,6 +90,7 @@ pub fn Survey.new(list: fn([u8]) -> List<Entry>?) -> Survey {
   var found = Found {}
   top = found.add_folder("", Label { name: [], inode: 0, listed_at: 0 }, false, list)
   is_unsightable = found.reached_by_links()
+  found.gather_repeats(is_unsightable)
   Found { files, sizes, total_bytes, sparse, linked, .. } = take found
   skippable = sparse + linked.filter_map((_, file) => {
     if file.names.size > 1 or file.holes > 0 { file } else { none }
@@ -105,6 +107,23 @@ fn Found.reached_by_links(self) -> List<Bool> {
   }
 
   List.filled_by(@files.size, file => reached.has(@identities[file]))
+}
+
+// Adds the repeats to `linked`, and takes them out of `sparse`, which has each name by itself.
+fn Found.gather_repeats(edit self, is_reached: [Bool]) {
+  for file, identity in @identities {
+    if not is_reached[file] { continue }
+    edit same = @linked.get_or_insert(identity, Skippable { names: [], holes: 0, is_repeat: true })
+    if same.is_repeat { same.names.push(file) }
+  }
+
+  for each in replace(edit @sparse, []) {
+    if edit @linked.get(@identities[each.names[0]]) is some(same) and same.is_repeat {
+      same.holes = each.holes
+    } else {
+      @sparse.push(each)
+    }
+  }
 }
 
 fn Found.add_file(edit self, take label: Label, contents: Contents, identity: Identity) {

@@ -18,19 +18,20 @@ def write(path, size):
     Path(path).write_bytes(b"x" * size)
 
 
-def time_ranges(source):
-    """Watches until tar has written 8 MB. Returns the ranges that have an upper limit, in seconds."""
-    copy = subprocess.Popen(["tar", "--sparse", "--sort=name", "-cf", "-", source],
+def time_ranges(source, tar_option="--sparse", options=(), megabytes=8, speed=BYTES_PER_SECOND):
+    """Watches until tar has written that much. Returns the ranges with an upper limit, in seconds."""
+    copy = subprocess.Popen(["tar", tar_option, "--sort=name", "-cf", "-", source],
                             stdout=subprocess.PIPE)
     with open("reports", "w") as reports:
-        tool = subprocess.Popen([os.environ["PROGRAM"], str(copy.pid), source, "--every", "100ms"],
-                                stdout=reports)
+        tool = subprocess.Popen(
+            [os.environ["PROGRAM"], str(copy.pid), source, "--every", "100ms", *options],
+            stdout=reports)
     try:
         while os.path.getsize("reports") == 0:
             assert tool.poll() is None, "the tool ended before its first report"
             time.sleep(0.01)
-        for _ in range(200):
-            time.sleep(len(copy.stdout.read(40_000)) / BYTES_PER_SECOND)
+        for _ in range(megabytes * MB // 40_000):
+            time.sleep(len(copy.stdout.read(40_000)) / speed)
         copy.kill()
         assert tool.wait(30) == 0
     finally:
@@ -64,3 +65,16 @@ for number in range(48):
         os.makedirs(f"links/{snapshot}", exist_ok=True)
         os.link(f"links/0/{number:02}", f"links/{snapshot}/{number:02}")
 check("links")
+
+# tar reads the large file once, so 1 to 2 s are left in the last second of a/. With
+# --hard-dereference it would be over 41 s. A busy machine stretches all of those times alike.
+for number in range(40):
+    write(f"twice/a/{number:02}", MB)
+write("twice/v/file", 5 * MB)
+for number in range(40):
+    os.symlink("file", f"twice/v/link{number}")
+start = time.monotonic()
+low, high = time_ranges("twice", "-h", ["--follows-links"], megabytes=39, speed=5 * MB)[-1]
+seconds_for_5_mb = (time.monotonic() - start) * 5 / 39
+assert ": 81 files, 245.0 MB\n" in Path("reports").read_text()
+assert low <= 2 * seconds_for_5_mb and high >= 41, (low, high, seconds_for_5_mb)
