@@ -1,0 +1,43 @@
+// The patterns of `--exclude`. They and the paths are in `system.decode_file_name`'s form.
+import glob
+
+pub type Pattern { names: List<Text>, is_anchored: Bool, needs_folder: Bool }
+
+pub type PatternError = no_name(Text) | unsupported(Text)
+
+pub PatternError is Shown {
+  fn text(self) -> LogLine {
+    match self {
+      :no_name(pattern) => "the pattern {pattern} is empty or has only slashes"
+      :unsupported(pattern) => "the pattern {pattern} has [, \\ or **, which aren't supported"
+    }
+  }
+}
+
+pub fn Pattern.parse(text: Str) -> Pattern {
+  if text.trim_chars("/").is_empty() { fail PatternError.no_name(text) }
+  if text.has('[') or text.has('\\') or text.contains("**") { fail PatternError.unsupported(text) }
+
+  Pattern {
+    names: text.trim_prefix("./")
+      .split('/')
+      .filter(name => not name.is_empty())
+      .map(name => copy name),
+    is_anchored: text.starts_with("/") or text.starts_with("./"),
+    needs_folder: text.ends_with("/"),
+  }
+}
+
+// Takes a path below the source. It doesn't ask whether a folder above that matches.
+pub fn Pattern.matches(self, path: Str, is_folder: Bool) -> Bool {
+  if @needs_folder and not is_folder { return false }
+
+  var above: Str? = path
+  for _, wanted in reverse @names {
+    (before, after) = (above else return false).cut_last('/')
+    if not glob.matches_wildcard(wanted, after else before) { return false }
+    above = if after is none { none } else { before }
+  }
+
+  above is none or not @is_anchored
+}
