@@ -53,7 +53,9 @@ fn is_empty(folder: Folder) -> Bool {
   folder.files_end == folder.first_file and folder.unreadable_names == 0
 }
 
-fn title(folder: Folder) -> Text { "{name_text(folder.label.name)}/" }
+fn title(folder: Folder) -> Text {
+  "{name_text(folder.label.name)}/{if folder.is_part() { " (part)" } else { "" }}"
+}
 
 table heading(status: Status) -> Str {
   :passed  => "✓ finished"

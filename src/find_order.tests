@@ -33,7 +33,7 @@ table Length | names: Int {
   over_limit | 10_001
 }
 
-type Odd = folder | mount | unreadable
+type Odd = folder | mount | unreadable | left_out
 
 // One name of the top folder isn't a file. If it's a folder or a disk, it has `inner` files.
 fn check_find(names: Int, odd: Odd, odd_at: Int, inner: Int) {
@@ -42,6 +42,7 @@ fn check_find(names: Int, odd: Odd, odd_at: Int, inner: Int) {
     :folder => Kind.folder
     :mount => :mount
     :unreadable => :unreadable
+    :left_out => :left_out(false)
   }
 
   below = listing_of(inner)
@@ -57,7 +58,7 @@ fn check_find(names: Int, odd: Odd, odd_at: Int, inner: Int) {
         path = "{name}/{file.name.utf8_lossy()}"
         visits.push((id_of(tree, path), is_sorted and entry.kind == :mount))
       }
-      :unreadable => {}
+      :unreadable | :left_out(_) => {}
     }
   }
 
@@ -112,4 +113,8 @@ test "each batch of 100,000 names is sorted by itself, if it has over 10,000" {
 test "a disk is unplaced only if its own batch is sorted" {
   set_time_limit(120s)
   check_find(110_000, :mount, each(99_999, 100_000), 5)
+}
+
+test "a left-out name still counts toward its batch" {
+  check_find(each(10_000, 10_001), :left_out, 7, 0)
 }

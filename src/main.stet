@@ -7,22 +7,30 @@ import ./display { Display }
 import ./process { Pid, Watched }
 import ./progress { Progress }
 import ./report
+import ./selection { Selection }
 import ./source
 import ./wording { name_text }
 
 // Shows how far a running copy of a folder tree has got, and how long it has left.
 data Options {
-  pid: Pid,              // the process that's copying, or one that started it
-  source: cli.File,      // the folder that it copies from
-  every: Interval = 1s,  // the time between reports
-  limit: Interval?,      // stop watching after this long
-  follows_links: Bool,   // the copy follows symbolic links, as tar -h and cp -L do
+  pid: Pid,                      // the process that's copying, or one that started it
+  source: cli.File,              // the folder that it copies from
+  every: Interval = 1s,          // the time between reports
+  limit: Interval?,              // stop watching after this long
+  follows_links: Bool,           // the copy follows symbolic links, as tar -h and cp -L do
+  exclude: List<Text>,           // leave out each file or folder that matches
+  exclude_from: List<cli.File>,  // a file with such a pattern on each line
 }
 
 type Interval = Duration where it > 0s, "has to be more than 0s"
 
 Options is cli.Cli {
-  pid as "PID", source as "SOURCE", every as "--every TIME", limit as "--for TIME"
+  pid as "PID",
+  source as "SOURCE",
+  every as "--every TIME",
+  limit as "--for TIME",
+  exclude as "--exclude PATTERN",
+  exclude_from as "--exclude-from FILE"
 }
 
 const sample_interval = 10ms
@@ -50,13 +58,33 @@ fn watch(take watched: Watched, folder: [u8], take progress: Progress, options: 
   }
 }
 
+// Returns none if no option asks for a part of the source.
+fn selection_of(options: Options) -> Selection? {
+  if options.exclude.is_empty() and options.exclude_from.is_empty() { return none }
+
+  var patterns = copy options.exclude
+  for file in options.exclude_from {
+    for line in system.decode_file_name(io.read(file.path())).lines() {
+      if not line.is_empty() and not line.starts_with("#") { patterns.push(line) }
+    }
+  }
+
+  Selection.new(patterns)
+}
+
 fn main() -> u8 {
   options = cli.read<Options>("copywatch") catch e { return cli.report(e) }
   (watched, folder, tree) = {
+    selection = selection_of(options)
+
     // The process comes first, so that a wrong id doesn't have to wait for the survey.
     attached = process.attach(options.pid)
     real_path = system.raw_name_bytes(io.real_path(options.source.path()))
-    (attached, real_path, source.survey_folder(options.source.path(), options.follows_links))
+    (
+      attached,
+      real_path,
+      source.survey_folder(options.source.path(), options.follows_links, selection),
+    )
   } catch e {
     return io.report(2, "copywatch: {e}")
   }

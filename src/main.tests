@@ -106,6 +106,52 @@ test "a link's target is never sighted, and a loop or a broken link has no bytes
   })
 }
 
+test "what's excluded is in no total or branch line, and the branches above it are marked"
+    with scenarios {
+  with_copy(() => {
+    for path in ["a/2.tmp", "c/cur/1", "c/cache/1", "cache/1", "d/only/1.tmp"] {
+      write_file("/in/{path}", "1")
+    }
+
+    write_file("/skip", "# caches\n\n*.tmp\r\n/b")
+    options = each("--exclude *.tmp --exclude /b", "--exclude-from /skip")
+    tool = start_command("7 /in --every 100ms --exclude cache {options}")
+    wait(100ms)
+    copy_each(["/in/a/1", "/in/c/1", "/in/c/cur/1"])
+    expect tool.stdout().starts_with("cp (7) in /in: 4 files, 4 B\n")
+    expect not ["cache/", "b/", "only/", "Warning"].any(word => tool.stdout().contains(word))
+    expect tool.stdout().ends_with("""
+      ; …
+      Left out   3 folders, 2 files
+
+        ✓ finished a/ (part)
+        ▶ current  c/ (part)  1 of 2 files passed
+          ▶ current  cur/  0 of 1 file passed
+        ? unknown  d/ (part)
+
+      """)
+  })
+}
+
+test "the row of what's left out comes with any such option, and only then" with scenarios {
+  with_copy(() => {
+    write_file("/empty", "")
+    expect not run_command("7 /in --for 10ms").stdout.contains("Left out")
+    expect run_command("7 /in --for 10ms --exclude-from /empty").stdout
+      .contains(" sightings\nLeft out   0 folders, 0 files\n")
+  })
+}
+
+test "a left-out folder gives no warning if it can't be listed or examined" with scenarios {
+  with_copy(() => {
+    file_details.chmod("/in/b", 0)
+    main_host().edit_disk(disk => disk.denied = ["/in/c"])
+    result = run_command("7 /in --for 10ms --exclude b --exclude c/")
+    expect result.stderr == "" and not result.stdout.contains("Warning")
+    expect result.stdout.contains("\nLeft out   2 folders, 0 files\n")
+  })
+}
+
 test "the first report comes soon, and the last at the time limit" with scenarios {
   with_copy(() => {
     result = run_command("7 /in --every 2s --for 4s")
@@ -171,6 +217,19 @@ test "what can't be watched is refused" with scenarios {
     main_host().edit_disk(disk => disk.denied = ["/proc/7/fd"])
     expect run_command("7 /in")
       == refusal("process 7 won't show its open files: run this as its user, or as root")
+  })
+}
+
+test "a bad pattern or an unreadable file of them is refused" with scenarios {
+  with_copy(() => {
+    expect run_command("7 /in --exclude=")
+      == refusal("the pattern \"\" is empty or has only slashes")
+    write_file("/skip", "a\n*.[oa]\n")
+    expect run_command("7 /in {each("--exclude *.[oa]", "--exclude-from /skip")}")
+      == refusal("the pattern \"*.[oa]\" has [, \\ or **, which aren't supported")
+    expect run_command("7 /in --exclude **/cache")
+      == refusal("the pattern \"**/cache\" has [, \\ or **, which aren't supported")
+    expect run_command("7 /in --exclude-from /x") == refusal("\"/x\": no such file or folder")
   })
 }
 

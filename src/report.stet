@@ -45,6 +45,16 @@ pub fn report_lines(
   }
 
   lines.append(order_lines(progress))
+  if tree.selection is not none {
+    left_out = tree.top.left_out
+    lines.push(
+      row(
+        "Left out",
+        "{count_text(left_out.folders, "folder")}, {count_text(left_out.files, "file")}",
+      )
+    )
+  }
+
   lines.append(warnings(progress, phase, now).map(warning => row("Warning", warning)))
 
   position = progress.tracker.position()?.file

@@ -4,25 +4,30 @@ import io
 import system
 import unix { FileInfo, Metadata }
 import ./links { Trail, identity_of }
+import ./selection { Selection }
 import ./survey { Contents, Entry, Survey }
 
 const time_between_notes = 5s
 
 // A file or subfolder that can't be read is logged, and marked in the survey. A long survey logs
 // how far it has got.
-pub fn survey_folder(path: Path, follows_links: Bool = false) -> Survey {
+pub fn survey_folder(
+  path: Path,
+  follows_links: Bool = false,
+  selection: Selection? = none,
+) -> Survey {
   top = io.Folder.open_to_read(path)
   var trail: Trail? = if follows_links { Trail.new(path) } else { none }
-  top_entries = entries_of(top, trail)
+  top_entries = entries_of(top, "", trail, selection)
   var names = top_entries.size, noted_at = Clock.monotonic()
-  Survey.new(below => {
+  var tree = Survey.new(below => {
     if below.is_empty() { return top_entries }
     entries = {
       name = system.decode_file_name(below)
       folder = if edit trail is some(walked) { walked.enter(name) } else { top.subfolder(name) }
-      entries_of(folder, trail)
+      entries_of(folder, "{name}/", trail, selection)
     } catch e {
-      log_left_out(e)
+      log_unreadable(e)
       return none
     }
 
@@ -34,12 +39,16 @@ pub fn survey_folder(path: Path, follows_links: Bool = false) -> Survey {
 
     entries
   })
+
+  tree.selection = selection
+  tree
 }
 
-fn log_left_out(reason: io.Error) { Log.line("copywatch: left out of the survey: {reason}") }
+fn log_unreadable(reason: io.Error) { Log.line("copywatch: left out of the survey: {reason}") }
 
-// `io.list` sorts its names, which would lose the order that many copies follow.
-fn entries_of(folder: io.Folder, trail: Trail?) -> List<Entry> {
+// `io.list` sorts its names, which would lose the order that many copies follow. `prefix` is how
+// the names' paths below the source begin.
+fn entries_of(folder: io.Folder, prefix: Str, trail: Trail?, selection: Selection?) -> List<Entry> {
   listing = match FileInfo.read_folder(folder.handle) {
     :ok(listed) => listed
     :failed(reason) => fail folder.error("", reason)
@@ -47,8 +56,22 @@ fn entries_of(folder: io.Folder, trail: Trail?) -> List<Entry> {
 
   disk = file_details.metadata_of(folder).device
   listing.filter_map(listed => {
+    var examined: Entry? = none
+    if selection is some(part) {
+      // A left-out name may be a disk that doesn't answer, so it's examined only to learn its kind.
+      if listed.kind is :link | :unknown {
+        examined = entry_in(folder, disk, listed, trail) catch _ { none }
+      }
+
+      is_folder = listed.kind == :folder or examined?.kind is some(:folder | :mount)
+      if part.leaves_out("{prefix}{listed.text()}", is_folder) {
+        return Entry { name: listed.name, inode: 0, kind: :left_out(is_folder) }
+      }
+    }
+
+    if examined is not none { return examined }
     entry_in(folder, disk, listed, trail) catch e {
-      log_left_out(e)
+      log_unreadable(e)
       Entry { name: listed.name, inode: 0, kind: :unreadable }
     }
   })

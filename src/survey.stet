@@ -1,4 +1,5 @@
 // What the source folder held when the tool attached. Names are bytes, as Linux keeps them.
+import ./selection { Selection }
 
 // A file's position in `Survey.files`. The files below any one folder have consecutive ids.
 pub type FileId = Size
@@ -14,7 +15,7 @@ pub data Entry {
 }
 
 // A mount is a folder that's on another disk than its parent. An unreadable name may be anything.
-pub type Kind = file(Contents) | folder | mount | unreadable
+pub type Kind = file(Contents) | folder | mount | unreadable | left_out(is_folder: Bool)
 
 // `holes` is how many of the bytes take no room on the disk. A file that has other names has a
 // `link_id`, which they share.
@@ -29,16 +30,22 @@ pub data Label { name: List<u8>, inode: Int, listed_at: Size }
 pub type Folder {
   pub readonly label: Label,
   pub readonly is_mount: Bool,
-  pub readonly listed_names: Size,  // how many its listing has, even if they're unreadable
+  pub readonly listed_names: Size,  // how many its listing has, even if unreadable or left out
   pub readonly first_file: FileId,
   pub readonly own_files_end: FileId,
   pub readonly files_end: FileId,
   pub readonly subfolders: List<Folder>,
   pub readonly unreadable_names: Size,  // this folder, and the files and folders below it
+  pub readonly left_out: LeftOut,
 }
   claim @first_file <= @own_files_end <= @files_end
   claim fill(@subfolders, @own_files_end, @files_end)
   claim every subfolder in @subfolders { subfolder.unreadable_names <= @unreadable_names }
+
+// What's left out at any depth, apart from what's inside a left-out folder.
+pub data LeftOut { folders: Size = 0, files: Size = 0 }
+
+pub fn Folder.is_part(self) -> Bool { @left_out.folders > 0 or @left_out.files > 0 }
 
 // The folders have the files `start..end` between them, with no gap and no overlap.
 spec fn fill(folders: [Folder], start: Int, end: Int) -> Bool {
@@ -62,6 +69,7 @@ pub type Survey {
   // By file, whether a followed link leads to it or to a folder above it, under any of its names.
   // /proc doesn't tell which name such a file was opened by.
   pub readonly is_unsightable: List<Bool>,
+  pub selection: Selection? = none,  // what it was taken with, if any option asked for a part
 }
   claim @is_unsightable.size == @files.size
   claim @top.first_file == 0 and @top.files_end == @files.size
@@ -165,12 +173,15 @@ fn Found.add_folder(
 
   listed_names = entries.size
   first_file = @files.size
+  var left_out = LeftOut {}
   var folders = List<(Label, Kind, Identity)>()
   for (entry, kind, identity) in take entries {
     match kind {
       :folder | :mount => folders.push((entry, kind, identity))
       :file(contents) => @add_file(entry, contents, identity)
       :unreadable => unreadable_names += 1
+      :left_out(true) => left_out.folders += 1
+      :left_out(false) => left_out.files += 1
     }
   }
 
@@ -186,6 +197,8 @@ fn Found.add_folder(
     below = joined(path, entry.name)
     subfolder = @add_folder(below, entry, kind == :mount, list)
     unreadable_names += subfolder.unreadable_names
+    left_out.folders += subfolder.left_out.folders
+    left_out.files += subfolder.left_out.files
     @subfolders.push((identity, subfolder.first_file, subfolder.files_end))
     subfolders.push(subfolder)
   }
@@ -199,6 +212,7 @@ fn Found.add_folder(
     files_end: @files.size,
     subfolders,
     unreadable_names,
+    left_out,
   }
 }
 
