@@ -13,13 +13,14 @@ import ./wording { name_text }
 
 // Shows how far a running copy of a folder tree has got, and how long it has left.
 data Options {
-  pid: Pid,                      // the process that's copying, or one that started it
-  source: cli.File,              // the folder that it copies from
-  every: Interval = 1s,          // the time between reports
-  limit: Interval?,              // stop watching after this long
-  follows_links: Bool,           // the copy follows symbolic links, as tar -h and cp -L do
-  exclude: List<Text>,           // leave out each file or folder that matches
+  pid: Pid,  // the process that's copying, or one that started it
+  source: cli.File,  // the folder that it copies from
+  every: Interval = 1s,  // the time between reports
+  limit: Interval?,  // stop watching after this long
+  follows_links: Bool,  // the copy follows symbolic links, as tar -h and cp -L do
+  exclude: List<Text>,  // leave out each file or folder that matches
   exclude_from: List<cli.File>,  // a file with such a pattern on each line
+  only: List<Text>,  // leave out all but this file or folder, which is relative to the source
 }
 
 type Interval = Duration where it > 0s, "has to be more than 0s"
@@ -30,7 +31,8 @@ Options is cli.Cli {
   every as "--every TIME",
   limit as "--for TIME",
   exclude as "--exclude PATTERN",
-  exclude_from as "--exclude-from FILE"
+  exclude_from as "--exclude-from FILE",
+  only as "--only PATH"
 }
 
 const sample_interval = 10ms
@@ -60,7 +62,9 @@ fn watch(take watched: Watched, folder: [u8], take progress: Progress, options: 
 
 // Returns none if no option asks for a part of the source.
 fn selection_of(options: Options) -> Selection? {
-  if options.exclude.is_empty() and options.exclude_from.is_empty() { return none }
+  if options.exclude.is_empty() and options.exclude_from.is_empty() and options.only.is_empty() {
+    return none
+  }
 
   var patterns = copy options.exclude
   for file in options.exclude_from {
@@ -69,7 +73,7 @@ fn selection_of(options: Options) -> Selection? {
     }
   }
 
-  Selection.new(patterns)
+  Selection.new(patterns, options.only)
 }
 
 fn main() -> u8 {

@@ -233,6 +233,31 @@ test "a bad pattern or an unreadable file of them is refused" with scenarios {
   })
 }
 
+test "a path that --only can't take is refused" with scenarios {
+  with_copy(() => {
+    file_details.make_symlink("a", "/in/link")
+    start = "7 /in --for 10ms {each("", "--follows-links ")}--only"
+    expect run_command("{start} ./nothing/") == refusal("--only ./nothing/ isn't in the source")
+    expect run_command("{start} a/1/x") == refusal("--only a/1/x isn't in the source")
+    expect run_command("{start} link/1") == refusal("--only link/1 passes through a link")
+    expect run_command("{start} .") == refusal("--only . is the source itself")
+    expect run_command("{start} /a") == refusal("--only /a has to be relative to the source")
+    expect run_command("{start} a/../b") == refusal("--only a/../b has .. in it")
+    expect run_command("{start} a --only a/1")
+      == refusal("--only a/1 is equal to or inside another")
+    expect run_command("{start} link/").stdout.starts_with("cp (7) in /in: 1 file, ")
+  })
+}
+
+test "a path of --only that can't be examined is warned of, and no other is" with scenarios {
+  with_copy(() => {
+    for path in ["a", "b"] { file_details.chmod("/in/{path}", 0) }
+    result = run_command("7 /in --for 10ms --only a/1")
+    expect result.exit_code == 0
+    expect result.stdout.contains("the survey lacks 1 unreadable file or folder")
+  })
+}
+
 test "a reader that goes away ends the tool" with scenarios {
   with_copy(() => {
     tool = start_command("7 /in")

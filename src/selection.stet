@@ -2,13 +2,71 @@
 // `system.decode_file_name`'s form.
 import ./patterns { Pattern }
 
-pub type Selection { patterns: List<Pattern> }
+pub type Selection {
+  patterns: List<Pattern>,
+  pub readonly only: Map<Text, Text>,  // each path of `--only` in its turn, and how it was typed
+  on_the_way: Set<Text>,               // the folders above those
+}
 
-pub fn Selection.new(patterns: [Text]) -> Selection {
-  Selection { patterns: patterns.map(text => Pattern.parse(text)) }
+pub table PathFault | text: LogLine {
+  absolute          | "has to be relative to the source"
+  whole_source      | "is the source itself"
+  goes_up           | "has .. in it"
+  overlaps          | "is equal to or inside another"
+  missing           | "isn't in the source"
+  through_link      | "passes through a link"
+}
+
+pub data PathError { typed: Text, fault: PathFault }
+
+pub PathError is Shown {
+  fn text(self) -> LogLine { "--only {@typed} {@fault.text}" }
+}
+
+pub fn Selection.new(patterns: [Text], typed_paths: [Text]) -> Selection {
+  var only = Map<Text, Text>(), on_the_way = Set<Text>()
+  for typed in typed_paths {
+    path = plain_path(typed)
+    if only.has(path) { fail PathError { typed, fault: :overlaps } }
+    only[path] = typed
+    for folder in folders_above(path) { on_the_way.add(folder) }
+  }
+
+  for path, typed in only {
+    if folders_above(path).any(folder => only.has(folder)) {
+      fail PathError { typed, fault: :overlaps }
+    }
+  }
+
+  Selection { patterns: patterns.map(text => Pattern.parse(text)), only, on_the_way }
+}
+
+fn plain_path(typed: Str) -> Text {
+  if typed.starts_with("/") { fail PathError { typed, fault: :absolute } }
+  names = typed.split('/').filter(name => name != "" and name != ".")
+  if names.is_empty() { fail PathError { typed, fault: :whole_source } }
+  if names.has("..") { fail PathError { typed, fault: :goes_up } }
+  names.join("/")
+}
+
+// For a/b/c, they're a and a/b.
+fn folders_above(path: Str) -> List<Str> {
+  var folders = List<Str>()
+  for at, byte in path.bytes {
+    if byte == '/' { folders.push(path[..at]) }
+  }
+
+  folders
 }
 
 // Takes a name in a folder that's kept.
 pub fn Selection.leaves_out(self, path: Str, is_folder: Bool) -> Bool {
-  @patterns.any(pattern => pattern.matches(path, is_folder))
+  not @is_asked_for(path, is_folder) or @patterns.any(pattern => pattern.matches(path, is_folder))
+}
+
+fn Selection.is_asked_for(self, path: Str, is_folder: Bool) -> Bool {
+  @only.is_empty()
+    or @only.has(path)
+    or (is_folder and @on_the_way.has(path))
+    or folders_above(path).any(folder => @only.has(folder))
 }

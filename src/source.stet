@@ -4,7 +4,7 @@ import io
 import system
 import unix { FileInfo, Metadata }
 import ./links { Trail, identity_of }
-import ./selection { Selection }
+import ./selection { PathError, PathFault, Selection }
 import ./survey { Contents, Entry, Survey }
 
 const time_between_notes = 5s
@@ -17,6 +17,12 @@ pub fn survey_folder(
   selection: Selection? = none,
 ) -> Survey {
   top = io.Folder.open_to_read(path)
+  if selection is some(part) {
+    for only, typed in part.only {
+      if fault_of(top, only) is some(fault) { fail PathError { typed, fault } }
+    }
+  }
+
   var trail: Trail? = if follows_links { Trail.new(path) } else { none }
   top_entries = entries_of(top, "", trail, selection)
   var names = top_entries.size, noted_at = Clock.monotonic()
@@ -42,6 +48,19 @@ pub fn survey_folder(
 
   tree.selection = selection
   tree
+}
+
+// Says what's wrong with a path of `--only`. If it can't be examined, the survey will warn of that.
+fn fault_of(top: io.Folder, path: Str) -> PathFault? {
+  details = file_details.metadata_in(top, path) catch e {
+    return match e.reason {
+      :link => PathFault.through_link
+      :not_folder | :invalid => :missing
+      else => none
+    }
+  }
+
+  if details is none { :missing } else { none }
 }
 
 fn log_unreadable(reason: io.Error) { Log.line("copywatch: left out of the survey: {reason}") }

@@ -1,0 +1,92 @@
+// These tests draw a source on a fake disk and a part of it, and compare the tool with a plain
+// model that goes by the paths alone.
+import system { FakeDisk }
+import ./selection { Selection }
+import ./source
+import ./survey { Folder, LeftOut, Survey }
+import ./trees { Name, SmallPath, path_text }
+
+with Fs, Disk, FileInfo, FileControl = FakeDisk.new()
+
+// A pattern with no wildcard, which src/patterns.tests has.
+data Rule { names: SmallPath, is_anchored: Bool, needs_folder: Bool }
+type Rules = List<Rule> where it.size <= 3
+
+// Each choice picks a file, and how many of its names `--only` is given.
+type Choices = List<(u8, u8)> where it.size <= 3
+
+data World { files: List<List<Name>>, rules: List<Rule>, only: List<List<Name>> }
+
+fn text_of(path: [Name]) -> Text { path.map(name => name.text).join("/") }
+
+fn is_within(path: [Name], above: [Name]) -> Bool { path.first_items(above.size) == above }
+
+// Drops each path that's equal to, inside or above an earlier one.
+fn apart(paths: [List<Name>]) -> List<List<Name>> {
+  var kept = List<List<Name>>()
+  for path in paths {
+    if not kept.any(each => is_within(each, path) or is_within(path, each)) { kept.push(path) }
+  }
+
+  kept
+}
+
+fn World.new(drawn: [SmallPath], rules: [Rule], choices: [(u8, u8)]) -> World {
+  files = apart(drawn.map(path => copy path[..]) + [[Name.a, :a]])
+  only = choices.map(((file, depth)) => {
+    path = files[Int(file) % files.size]
+    copy path[..=Int(depth) % path.size]
+  })
+
+  World { files, rules, only: apart(only) }
+}
+
+fn World.survey(self) -> Survey {
+  for path in @files { Fs.files["/in/{text_of(path)}"] = [0] }
+  patterns = @rules.map(rule => {
+    "{if rule.is_anchored { "/" } else { "" }}{text_of(rule.names)}{if rule.needs_folder { "/" } else { "" }}"
+  })
+
+  source.survey_folder("/in", false, Selection.new(patterns, @only.map(path => text_of(path))))
+}
+
+// The file's first name that's left out, with the names above it.
+fn World.cut_of(self, file: [Name]) -> List<Name>? {
+  for depth in 1..=file.size {
+    path = file[..depth]
+    is_excluded = @rules.any(rule => {
+      (if rule.is_anchored { path } else { path.last_items(rule.names.size) }) == rule.names
+        and (depth < file.size or not rule.needs_folder)
+    })
+
+    is_asked_for =
+      @only.is_empty() or @only.any(each => is_within(path, each) or is_within(each, path))
+    if is_excluded or not is_asked_for { return copy path }
+  }
+
+  none
+}
+
+fn World.check_branch(self, folder: Folder, prefix: Str) {
+  below = @files.filter(file => text_of(file).starts_with(prefix))
+  cuts = Set.of(below.filter_map(file => @cut_of(file)))
+  files = cuts.count(path => @files.has(path))
+  expect folder.left_out == LeftOut { folders: cuts.size - files, files }
+  expect folder.is_part() == below.any(file => @cut_of(file) is not none)
+  for subfolder in folder.subfolders {
+    @check_branch(subfolder, "{prefix}{subfolder.label.name.utf8_lossy()}/")
+  }
+}
+
+test "the survey has just what's kept, and each branch counts what it lacks" (
+  drawn: List<SmallPath>,
+  rules: Rules,
+  choices: Choices,
+) {
+  world = World(drawn, rules, choices)
+  tree = world.survey()
+  kept = world.files.filter(file => world.cut_of(file) is none).map(file => text_of(file))
+  expect List.filled_by(tree.files.size, file => path_text(tree, file)).sorted() == kept.sorted()
+  expect tree.total_bytes == kept.size
+  world.check_branch(tree.top, "")
+}
