@@ -133,6 +133,21 @@ test "what's excluded is in no total or branch line, and the branches above it a
   })
 }
 
+test "a branch isn't finished between two of its paths" with scenarios {
+  with_copy(() => {
+    for path in ["m/cur/1", "m/cur/2", "m/cache/1"] { write_file("/in/{path}", "1") }
+    tool = start_command("7 /in --every 100ms --only m/cur --only d --only m/cache")
+    wait(100ms)
+    copy_each(["/in/m/cur/1", "/in/m/cur/2", "/in/d/1"])
+    expect tool.stdout().contains(" 29 of 29 left ") and not tool.stdout().contains("finished m/")
+
+    copy_each(["/in/m/cache/1"])
+    expect tool.stdout().contains("\n3 passed, 1 current, 0 pending, 0 unknown\n")
+    expect tool.stdout().contains(" of 29 left after 4 sightings\n           paths as given, then ")
+    expect not tool.stdout().contains("(part)")
+  })
+}
+
 test "the row of what's left out comes with any such option, and only then" with scenarios {
   with_copy(() => {
     write_file("/empty", "")

@@ -1,4 +1,6 @@
 // The orders in which a copy might visit the surveyed files.
+import system
+import ./selection { Selection }
 import ./survey { FileId, Folder, Label, Survey }
 
 // How the entries of one folder are sorted.
@@ -35,17 +37,25 @@ pub table Shape | text: Str {
 }
 
 // `top` differs from `sorting` where a shell sorted the top level, as in `cp -a source/* target`.
-pub data Order { top: Sorting, sorting: Sorting, shape: Shape }
+// An order that `takes_paths` walks each path of `--only` in its turn.
+pub data Order { top: Sorting, sorting: Sorting, shape: Shape, takes_paths: Bool = false }
 
 pub Order is Shown {
   fn text(self) -> Text {
+    paths = if @takes_paths { "paths as given, then " } else { "" }
     top = if @top == @sorting { "" } else { "top level {@top.text}, then " }
-    "{top}{@sorting.text}, {@shape.text}"
+    "{paths}{top}{@sorting.text}, {@shape.text}"
   }
 }
 
-pub fn known_orders() -> List<Order> {
+pub fn known_orders(selection: Selection? = none) -> List<Order> {
   var orders = List<Order>()
+  if given_paths(selection).size >= 2 {
+    for sorting in [Sorting.listing, :inode, :name, :find] {
+      orders.push(Order { top: sorting, sorting, shape: :depth_first, takes_paths: true })
+    }
+  }
+
   for shape in Shape.all {
     for sorting in Sorting.all {
       if sorting != :find or shape == :depth_first {
@@ -61,6 +71,10 @@ pub fn known_orders() -> List<Order> {
   }
 
   orders
+}
+
+fn given_paths(selection: Selection?) -> List<List<u8>> {
+  (selection else return []).only.map((path, _) => system.raw_name_bytes(path))
 }
 
 // `ranks[file]` is the number of files that the order visits before that one, but it only tells
@@ -80,13 +94,16 @@ pub spec fn Ranking.puts_before(self, file: Int, other: Int) -> Bool {
 }
 
 pub fn rank_known_orders(tree: Survey) -> List<Ranking> {
-  orders = known_orders()
-  var rankings = List<Ranking>()
+  orders = known_orders(tree.selection)
+
+  // The report names only the first few, and these are the likeliest.
+  var rankings =
+    orders.filter(order => order.takes_paths).map(order => rank_given_paths(tree, order))
 
   // Sorting is the slow part, so the orders that sort alike share it.
   for sorting in Sorting.all {
     subfolders = tree.top.subfolders.map(folder => sorted_folder(tree, folder, sorting))
-    for order in orders.filter(order => order.sorting == sorting) {
+    for order in orders.filter(order => order.sorting == sorting and not order.takes_paths) {
       var walk = Walk { ranks: List.filled(tree.files.size, u32(0)) }
       walk.visit(sorted_children(tree, tree.top, order.top), subfolders, order.shape)
       rankings.push(Ranking { order, ranks: take walk.ranks, zones: zones_of(tree, order) })
@@ -96,8 +113,27 @@ pub fn rank_known_orders(tree: Survey) -> List<Ranking> {
   rankings
 }
 
+// A path that's excluded or unreadable isn't in the survey.
+fn rank_given_paths(tree: Survey, order: Order) -> Ranking {
+  var walk = Walk { ranks: List.filled(tree.files.size, u32(0)) }
+  for path in given_paths(tree.selection) {
+    if tree.find(path) is some(file) {
+      walk.rank(file)
+    } else if tree.top.folder_at(path) is some(folder) {
+      sorted = sorted_folder(tree, folder, order.sorting)
+      walk.visit(sorted.children, sorted.subfolders, order.shape)
+    }
+  }
+
+  Ranking { order, ranks: take walk.ranks, zones: zones_of(tree, order) }
+}
+
 fn zones_of(tree: Survey, order: Order) -> List<u32> {
-  mounts = mounts_sorted_by_inode(tree.top, order.top, order.sorting)
+  starts: List<List<u8>> = if order.takes_paths { given_paths(tree.selection) } else { [[]] }
+  mounts = starts.flat_map(path => {
+    mounts_sorted_by_inode(tree.top.folder_at(path) else return [], order.top, order.sorting)
+  })
+
   if mounts.is_empty() { return [] }
   var zones = List.filled(tree.files.size, u32(0))
   for at, (first_file, files_end) in mounts {

@@ -1,3 +1,4 @@
+import ./selection
 import ./trees { Name, SmallPath, generated_tree, path_text, tree_of }
 
 fn visits(tree: Survey, order: Order) -> Text {
@@ -51,6 +52,45 @@ test zones {
   :inode, :inode     => [0, 1, 2, 3]
   :name, :inode      => [0, 1, 2, 0]
   :listing, :listing => []
+}
+
+fn given(paths: Str, only: Str, mounted: Str = "") -> Survey {
+  var tree = tree_of(paths, mounted)
+  tree.selection = Selection.new([], only.words().map(path => copy path))
+  tree
+}
+
+fn as_given(sorting: Sorting) -> Order {
+  Order { top: sorting, sorting, shape: :depth_first, takes_paths: true }
+}
+
+fn visits_as_given(sorting: Sorting) -> Text {
+  tree = given("d/y d/z/1 d/x f m/a/1 m/c/2 m/c/1", "m/c f excluded d m/a")
+  visits(tree, as_given(sorting))
+}
+
+test visits_as_given {
+  :listing => "m/c/2 m/c/1 f d/y d/z/1 d/x m/a/1"
+  :inode   => "m/c/1 m/c/2 f d/x d/z/1 d/y m/a/1"
+  :name    => "m/c/1 m/c/2 f d/x d/y d/z/1 m/a/1"
+  :find    => "m/c/2 m/c/1 f d/y d/z/1 d/x m/a/1"
+}
+
+test "two paths bring four more orders, and one brings none" {
+  expect rank_known_orders(given("a/x", "a")).size == 25
+  rankings = rank_known_orders(given("a/x b", "a b"))
+  expect rankings.size == 29
+    and rankings[..4].map(ranking => "{ranking.order}") == [
+      "paths as given, then as listed, depth first",
+      "paths as given, then by inode, depth first",
+      "paths as given, then by name, depth first",
+      "paths as given, then as find lists, depth first",
+    ]
+}
+
+test "a disk that's a given path, or on the way to one, has a known place" {
+  tree = given("a/disk/x a/disk/disk/x disk/b/x", "disk/b a/disk", mounted: "disk")
+  expect zones_of(tree, as_given(:inode)) == [0, 1, 0]
 }
 
 test "every order visits each file once" (paths: List<SmallPath>) {

@@ -111,9 +111,8 @@ fn order_lines(progress: Progress) -> List<Text> {
     return [row("Orders", "none fits {sightings}, so only files that were seen count as passed")]
   }
 
-  var lines: List<Text> = [
-    row("Orders", "{remaining.size} of {orders.known_orders().size} left after {sightings}"),
-  ]
+  known = orders.known_orders(progress.tree.selection).size
+  var lines: List<Text> = [row("Orders", "{remaining.size} of {known} left after {sightings}")]
   if progress.tracker.sightings == 0 { return lines }
   for at, candidate in remaining.first_items(orders_named) {
     has_more = at == orders_named - 1 and remaining.size > orders_named

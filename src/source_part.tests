@@ -1,6 +1,9 @@
 // These tests draw a source on a fake disk and a part of it, and compare the tool with a plain
 // model that goes by the paths alone.
 import system { FakeDisk }
+import ./orders { Ranking }
+import ./process { OpenFile, Sample }
+import ./progress { Progress }
 import ./selection { Selection }
 import ./source
 import ./survey { Folder, LeftOut, Survey }
@@ -89,4 +92,61 @@ test "the survey has just what's kept, and each branch counts what it lacks" (
   expect List.filled_by(tree.files.size, file => path_text(tree, file)).sorted() == kept.sorted()
   expect tree.total_bytes == kept.size
   world.check_branch(tree.top, "")
+}
+
+fn visits_of(tree: Survey, ranking: Ranking) -> List<Text> {
+  List
+    .filled_by(tree.files.size, file => file)
+    .sorted_by(file => ranking.ranks[file])
+    .map(file => path_text(tree, file))
+}
+
+// How the order goes through the part, worked out from how it goes through the whole source.
+fn World.visits(self, order: orders.Order) -> List<Text> {
+  whole = source.survey_folder("/in")
+  ranking = orders.rank_known_orders(whole)
+      .first_where(each => each.order == orders.Order { ..order, takes_paths: false })
+    else panic("it's known")
+  kept = @files.filter(file => @cut_of(file) is none)
+  visited = visits_of(whole, ranking)
+    .filter_map(path => copy kept.first_where(file => text_of(file) == path))
+  in_turn = if order.takes_paths {
+    @only.flat_map(path => visited.filter(file => is_within(file, path)))
+  } else {
+    visited
+  }
+
+  in_turn.map(file => text_of(file))
+}
+
+test "a copy of a part is ranked as the whole is, and is never misreported" (
+  drawn: List<SmallPath>,
+  rules: Rules,
+  choices: Choices,
+  order: u8,
+  is_missed: [Bool; 8],
+) {
+  world = World(drawn, rules, choices)
+  tree = world.survey()
+  rankings = orders.rank_known_orders(tree)
+  expect rankings.size == if world.only.size >= 2 { 29 } else { 25 }
+  truth = rankings[Int(order) % rankings.size]
+  visits = world.visits(truth.order)
+  expect visits_of(tree, truth) == visits
+
+  var progress = Progress.new(tree)
+  progress.observe(Sample {}, Clock.monotonic())
+  for turn, path in visits {
+    if is_missed[turn % 8] { continue }
+    progress.observe(
+      Sample { files: [OpenFile { path: copy path.bytes, offset: 0 }] },
+      Clock.monotonic(),
+    )
+    (statuses, counts) = progress.census()
+    expect counts.total() == visits.size and counts.current == 1
+    expect progress.tracker.inference.remaining.any(each => each.ranking.order == truth.order)
+    for file, status in statuses {
+      expect status != :passed or visits[..turn].has(path_text(tree, file))
+    }
+  }
 }

@@ -231,14 +231,23 @@ pub fn Folder.find(self, files: [Label], path: [u8]) -> FileId? {
   claim if result is some(file) { is_last_name(files[file].name, path) }
 
   (name, rest) = path.cut('/')
-  if rest is some(below) {
-    subfolder = try @subfolders.get(@subfolders.partition_point(each => each.label.name[..] < name))
-    return if subfolder.label.name == name { subfolder.find(files, below) } else { none }
-  }
+  if rest is some(below) { return (try @subfolder_named(name)).find(files, below) }
 
   own_files = files[@first_file..@own_files_end]
   at = own_files.partition_point(each => each.name[..] < name)
   if (try own_files.get(at)).name == name { @first_file + at } else { none }
+}
+
+// Looks up a folder by its path below this one, which is empty for this one itself.
+pub fn Folder.folder_at(self, path: [u8]) -> read Folder? {
+  if path.is_empty() { return self }
+  (name, rest) = path.cut('/')
+  (try @subfolder_named(name)).folder_at(rest else "")
+}
+
+fn Folder.subfolder_named(self, name: [u8]) -> read Folder? {
+  subfolder = try @subfolders.get(@subfolders.partition_point(each => each.label.name[..] < name))
+  if subfolder.label.name == name { subfolder } else { none }
 }
 
 spec fn is_last_name(name: [u8], path: [u8]) -> Bool {
