@@ -60,7 +60,8 @@
   or a list of names. If it's read further, the time left is worked out from it until the first
   sighting, and the costs are then learned afresh.
 - A script that sh, ash, bash, dash, ksh, mksh or zsh has been seen running is never current or
-  sighted, even when the copy reaches it. It can be missed for some microseconds while the shell starts.
+  sighted, even when the copy reaches it. It can be missed for some microseconds while the shell starts,
+  and is then taken for any other file.
 - Files that first appear in the same sample don't contradict each other.
 - The files that were sighted last stay current until another is, since the copy may have died in one.
 - While a current file's offset is 0, the time range covers both that it's unstarted and that it's all

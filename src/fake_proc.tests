@@ -18,8 +18,9 @@ pub fn start_thread(pid: Int, thread: Int, flags: Int = 0) {
   io.make_folders("/proc/{pid}/task/{thread}")
 }
 
+// The link comes last, since a sample takes one with no details for a file that has been closed.
 pub fn open_in(pid: Int, descriptor: Int, target: Path, offset: Int = 0, flags: Str = "0100000") {
   io.remove("/proc/{pid}/fd/{descriptor}")
-  file_details.make_symlink(target, "/proc/{pid}/fd/{descriptor}")
   io.save("/proc/{pid}/fdinfo/{descriptor}", "pos:\t{offset}\nflags:\t{flags}\nmnt_id:\t32\n")
+  file_details.make_symlink(target, "/proc/{pid}/fd/{descriptor}")
 }

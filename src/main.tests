@@ -1,6 +1,7 @@
 // These tests run the real main on a simulated machine, and play the copy's part in its /proc.
 import file_details
 import io
+import system
 import server/scenarios { CommandResult, main_host, run_command, start_command, wait, write_file }
 import ./fake_proc { open_in, start_process }
 
@@ -145,6 +146,48 @@ test "a branch isn't finished between two of its paths" with scenarios {
     expect tool.stdout().contains("\n3 passed, 1 current, 0 pending, 0 unknown\n")
     expect tool.stdout().contains(" of 29 left after 4 sightings\n           paths as given, then ")
     expect not tool.stdout().contains("(part)")
+  })
+}
+
+fn last_report(output: Str) -> Text { output.split_text("cp (7)").last() else "" }
+
+test "the first left-out file that's opened is warned of from then on, and isn't sighted"
+    with scenarios {
+  with_copy(() => {
+    write_file("/in/a/1.tmp", "1")
+    tool = start_command("7 /in --every 100ms --exclude *.tmp --exclude c")
+    wait(100ms)
+    warning = "\nWarning    the copy opened a/1.tmp, which is left out\n"
+    for path in ["a/1.tmp", "c/1"] {
+      copy_each([system.any_path("/in/{path}")])
+      report = last_report(tool.stdout())
+      expect report.contains(" 0 current, ") and report.contains(" after 0 sightings\n")
+      expect report.contains(warning) and report.count("Warning") == 1
+    }
+
+    copy_each(["/in/a/1"])
+    io.remove_tree("/proc/7")
+    expect tool.wait_for_exit(1s) == 0
+    report = last_report(tool.stdout())
+    expect report.contains(" after 1 sighting\n") and report.contains(warning)
+  })
+}
+
+test "a left-out file that's no part of the copy gives no warning, and nor does a folder"
+    with scenarios {
+  with_copy(() => {
+    for path in ["names", "script", "log", "sub/1"] { write_file("/in/c/{path}", "1") }
+    io.save("/proc/7/cmdline", "sh\u{0}script\u{0}")
+    open_in(7, 3, "/in/c/names")
+    tool = start_command("7 /in --every 100ms --only a")
+    wait(100ms)
+    open_in(7, 4, "/in/c/log", flags: "0100001")
+    open_in(7, 10, "/in/c/script", flags: "02100000")
+    copy_each(["/in/a/1", "/in/c", "/in/c/sub", "/in/c/names"])
+    expect not tool.stdout().contains("Warning")
+
+    copy_each(["/in/c/sub/1"])
+    expect tool.stdout().contains("the copy opened c/sub/1, which is left out")
   })
 }
 

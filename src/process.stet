@@ -50,7 +50,8 @@ pub fn attach(pid: Pid) -> Watched {
   watched
 }
 
-// Returns the files below `folder`, which is a real path, or none if the process has ended.
+// Returns the files below `folder`, which is a real path, or none if the process has ended. A
+// folder that's open isn't among them.
 pub fn Watched.sample(edit self, folder: [u8]) -> Sample? {
   prefix = concat([folder.strip_suffix("/") else folder, "/"])
   var sample = Sample {}, waiting: List<Pid> = [@pid]
@@ -74,6 +75,11 @@ fn Watched.open_files(edit self, pid: Pid, prefix: [u8]) -> List<OpenFile> {
   thread = running_thread(pid) else return []
   io.list_names("/proc/{thread}/fd")
     .filter_map(descriptor => @open_file(thread, descriptor, prefix))
+    .filter(open => stat_at(concat([prefix, open.path]))?.kind != system.FileKind.folder)
+}
+
+fn stat_at(real_path: [u8]) -> io.Stat? {
+  io.stat(system.any_path(system.decode_file_name(real_path))) catch _ { none }
 }
 
 // The descriptor may be closed, or stand for another file, by the time of each read. So its details
@@ -99,8 +105,7 @@ fn Watched.open_file(edit self, pid: Pid, descriptor: Str, prefix: [u8]) -> Open
 
   // A tiny file is often closed before its details can be read, but it was open all the same. So is
   // a log that's opened for each line, which only its time of change tells apart.
-  stat = io.stat(system.any_path(system.decode_file_name(target))) catch _ { none }
-  if (try stat).modified >= @attached_at { none } else { OpenFile { path, offset: 0 } }
+  if (try stat_at(target)).modified >= @attached_at { none } else { OpenFile { path, offset: 0 } }
 }
 
 data Details { flags: Int, offset: Int, inode: Int? }

@@ -20,6 +20,7 @@ test "only files that are open for reading below the source are sampled" {
   open_in(7, 4, "/input/a")
   open_in(7, 5, "/in/a", flags: "0100001")
   open_in(7, 6, "/pipe:[12]")
+  open_in(7, 7, "/in/b")
   expect sampled(attach(7), "/in") == "b/c@4096"
   expect sampled(attach(7), "/") == "in/b/c@4096 input/a@0"
 }

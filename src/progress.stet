@@ -2,6 +2,7 @@
 import ./forecast { Estimate, Forecast }
 import ./inference { Status }
 import ./process { Sample }
+import ./strays { Strays }
 import ./survey { Survey }
 import ./tally { Tally }
 import ./tracker { Tracker }
@@ -11,6 +12,7 @@ pub type Progress {
   pub readonly tracker: Tracker,
   moved_at: MonotonicTime? = none,  // the first sample, or the last with a new file or offset
   pub readonly is_partly_hidden: Bool = false,
+  pub readonly strays: Strays = Strays.new(),
   forecast: Forecast = Forecast.new(),
 }
   claim @tracker.inference.seen.size == @tree.files.size
@@ -37,6 +39,7 @@ pub fn Progress.observe(edit self, sample: Sample, now: MonotonicTime) {
   }
 
   @is_partly_hidden = sample.is_partial
+  if @tree.selection is some(part) { @strays.observe(part, sample.files) }
 }
 
 // How long the copy has been watched without moving.

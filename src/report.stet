@@ -130,6 +130,10 @@ fn warnings(progress: Progress, phase: Phase, now: MonotonicTime) -> List<Text> 
     found.push("the survey lacks {unreadable.with_commas()} unreadable {kinds}")
   }
 
+  if progress.strays.first is some(path) {
+    found.push("the copy opened {name_text(path)}, which is left out")
+  }
+
   if progress.is_partly_hidden {
     found.push("a process won't show its open files to this user")
   }

@@ -1,5 +1,6 @@
 // Which part of the source the copy takes. Paths are below the source, and in
 // `system.decode_file_name`'s form.
+import system
 import ./patterns { Pattern }
 
 pub type Selection {
@@ -69,4 +70,10 @@ fn Selection.is_asked_for(self, path: Str, is_folder: Bool) -> Bool {
     or @only.has(path)
     or (is_folder and @on_the_way.has(path))
     or folders_above(path).any(folder => @only.has(folder))
+}
+
+// Takes a file's real path, as a sample has it.
+pub fn Selection.never_takes(self, file: [u8]) -> Bool {
+  path = system.decode_file_name(file)
+  @leaves_out(path, false) or folders_above(path).any(folder => @leaves_out(folder, true))
 }

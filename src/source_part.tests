@@ -150,3 +150,24 @@ test "a copy of a part is ranked as the whole is, and is never misreported" (
     }
   }
 }
+
+test "opening a left-out file changes no count, and just such a file is warned of" (
+  drawn: List<SmallPath>,
+  rules: Rules,
+  choices: Choices,
+) {
+  world = World(drawn, rules, choices)
+  tree = world.survey()
+  for file in world.files {
+    path = text_of(file).into_bytes()
+    var progress = Progress.new(tree)
+    progress.observe(Sample {}, Clock.monotonic())
+    progress.observe(Sample { files: [OpenFile { path, offset: 0 }] }, Clock.monotonic())
+    if world.cut_of(file) is none {
+      expect progress.strays.first is none and progress.tracker.sightings == 1
+    } else {
+      expect progress.strays.first == path and progress.tracker.sightings == 0
+      expect progress.census().1.unknown == tree.files.size
+    }
+  }
+}

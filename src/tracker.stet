@@ -133,7 +133,7 @@ fn offset_in(open: [Reading], file: FileId) -> Int? {
   open.first_where(reading => reading.file == file)?.offset
 }
 
-// Leaves out folders, unsightable files and those newer than the survey, and has each file once.
+// Leaves out unsightable files and those that the survey lacks, and has each file once.
 fn readings(tree: Survey, sampled: [OpenFile]) -> List<Reading> {
   claim every reading in result {
     reading.file < tree.files.size and shows(tree, sampled, reading.file)
