@@ -73,3 +73,21 @@ pub fn Trail.target_of(self, name: Str) -> Metadata? {
   target = try found
   if @folders.any(folder => folder.1 == identity_of(target)) { none } else { target }
 }
+
+// The part of the source that a link leads to, by its path below each. A path is empty, or ends in
+// a slash even for a file.
+pub data Overlap { below_source: Text, below_link: Text }
+
+// Takes a followed link in the folder that was entered last. Returns none if it leads outside the
+// source, or to something that has no real path, and that /proc therefore can't show.
+pub fn Trail.overlap_of(self, name: Str) -> Overlap? {
+  real_path = io.real_path(@place_of(name).link_path()) catch _ { return none }
+  (source, target) = (with_slash(@folders[0].0.base), with_slash(real_path))
+  if target.strip_prefix(source) is some(below) {
+    return Overlap { below_source: below, below_link: "" }
+  }
+
+  Overlap { below_source: "", below_link: try source.strip_prefix(target) }
+}
+
+fn with_slash(path: Str) -> Text { "{path.trim_suffix("/")}/" }

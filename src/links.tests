@@ -6,7 +6,9 @@ import system { FakeDisk }
 import ./orders
 import ./process { OpenFile, Sample }
 import ./progress { Progress }
+import ./selection { Selection }
 import ./source
+import ./survey { LeftOut }
 import ./trees { path_text }
 
 with Fs, Disk, FileInfo, FileControl = FakeDisk.new()
@@ -160,6 +162,64 @@ test "a copy that follows links is never misreported, whatever its order" (
 
     expect progress.tracker.sightings == sighted.size
   }
+}
+
+// A choice picks a name that the copy comes to, and how much of its path a pattern has.
+type Choices = List<(u8, u8)> where it.size <= 3
+
+test "a link is left out by its own path, and no file that a kept one leads to is warned of" (
+  items: Items,
+  choices: Choices,
+) {
+  make_world(items)
+  visits = visits_of(items)
+  if visits.is_empty() { return }
+  excluded = choices.map(((visit, depth)) => {
+    names = visits[Int(visit) % visits.size].path.split('/').list()
+    names[..=Int(depth) % names.size].join("/")
+  })
+
+  kept = visits.filter(visit => not excluded.any(path => "{visit.path}/".starts_with("{path}/")))
+  selection = Selection.new(excluded.map(path => "/{path}"), [])
+  tree = source.survey_folder("/w/in", true, selection)
+  expect List.filled_by(tree.files.size, file => path_text(tree, file)).sorted()
+    == kept.map(visit => visit.path).sorted()
+
+  for visit in visits {
+    sample = sample_at(items, visit)
+    var progress = Progress.new(tree)
+    progress.observe(Sample {}, Clock.monotonic())
+    progress.observe(sample, Clock.monotonic())
+    is_taken = kept.any(each => each.opens == visit.opens)
+    expect progress.strays.first == if is_taken { none } else { sample.files.first()?.path }
+
+    // Only its real name may be sighted, and only if no kept link leads to it as well.
+    by_link = kept.any(each => each.opens == visit.opens and each.is_by_link)
+    if by_link or not is_taken { expect progress.tracker.sightings == 0 }
+  }
+}
+
+test "a left-out link counts as a folder only if it would be followed to one" {
+  Fs.files["/in/a/x"] = [1]
+  for (name, target) in [("folder", "a"), ("file", "a/x"), ("loop", "."), ("broken", "nothing")] {
+    file_details.make_symlink(system.any_path(target), "/in/to_{name}")
+  }
+
+  left_out = source.survey_folder("/in", true, Selection.new(["to_*"], []))
+  expect left_out.top.left_out == LeftOut { folders: 1, files: 3 }
+  expect left_out.is_unsightable == [false]
+
+  folders = Selection.new(["to_*/"], [])
+  expect source.survey_folder("/in", true, folders).top.left_out == LeftOut { folders: 1 }
+  expect source.survey_folder("/in", false, folders).top.left_out == LeftOut {}
+}
+
+test "a kept link excuses a file that's newer than the survey, unless that's excluded there too" {
+  io.make_folders("/in/month")
+  file_details.make_symlink("month", "/in/latest")
+  tree = source.survey_folder("/in", true, Selection.new(["month", "*.tmp"], []))
+  selection = tree.selection else panic("it was given")
+  expect not selection.never_takes("month/new") and selection.never_takes("month/new.tmp")
 }
 
 test "a link whose target can't be examined is left out, and one to a device has no bytes" {

@@ -7,6 +7,8 @@ pub type Selection {
   patterns: List<Pattern>,
   pub readonly only: Map<Text, Text>,  // each path of `--only` in its turn, and how it was typed
   on_the_way: Set<Text>,               // the folders above those
+  // For a real path, the paths by which kept links reach it. Each is empty or ends in a slash.
+  other_names: Map<Text, List<Text>> = Map(),
 }
 
 pub table PathFault | text: LogLine {
@@ -72,8 +74,24 @@ fn Selection.is_asked_for(self, path: Str, is_folder: Bool) -> Bool {
     or folders_above(path).any(folder => @only.has(folder))
 }
 
-// Takes a file's real path, as a sample has it.
+pub fn Selection.add_other_name(edit self, real_path: Str, take name: Text) {
+  @other_names.get_or_insert(real_path, []).push(name)
+}
+
+// Takes a file's real path, as a sample has it. It's left out under that name, and under each that
+// a kept link gives it.
 pub fn Selection.never_takes(self, file: [u8]) -> Bool {
   path = system.decode_file_name(file)
-  @leaves_out(path, false) or folders_above(path).any(folder => @leaves_out(folder, true))
+  if @keeps_file(path) { return false }
+
+  whole = "{path}/"
+  ends: List<Int> = [0] + folders_above(whole).map(above => above.size + 1)
+  not ends.any(end => {
+    @other_names.get(whole[..end]) is some(names)
+      and names.any(name => @keeps_file("{name}{whole[end..]}".trim_suffix("/")))
+  })
+}
+
+fn Selection.keeps_file(self, path: Str) -> Bool {
+  not @leaves_out(path, false) and not folders_above(path).any(folder => @leaves_out(folder, true))
 }

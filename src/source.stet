@@ -23,15 +23,20 @@ pub fn survey_folder(
     }
   }
 
-  var trail: Trail? = if follows_links { Trail.new(path) } else { none }
-  top_entries = entries_of(top, "", trail, selection)
+  var surveyor = Surveyor { trail: if follows_links { Trail.new(path) } else { none }, selection }
+  top_entries = surveyor.entries_of(top, "")
   var names = top_entries.size, noted_at = Clock.monotonic()
   var tree = Survey.new(below => {
     if below.is_empty() { return top_entries }
     entries = {
       name = system.decode_file_name(below)
-      folder = if edit trail is some(walked) { walked.enter(name) } else { top.subfolder(name) }
-      entries_of(folder, "{name}/", trail, selection)
+      folder = if edit surveyor.trail is some(walked) {
+        walked.enter(name)
+      } else {
+        top.subfolder(name)
+      }
+
+      surveyor.entries_of(folder, "{name}/")
     } catch e {
       log_unreadable(e)
       return none
@@ -46,7 +51,7 @@ pub fn survey_folder(
     entries
   })
 
-  tree.selection = selection
+  tree.selection = take surveyor.selection
   tree
 }
 
@@ -65,35 +70,63 @@ fn fault_of(top: io.Folder, path: Str) -> PathFault? {
 
 fn log_unreadable(reason: io.Error) { Log.line("copywatch: left out of the survey: {reason}") }
 
+type Surveyor { trail: Trail?, selection: Selection? }
+
 // `io.list` sorts its names, which would lose the order that many copies follow. `prefix` is how
 // the names' paths below the source begin.
-fn entries_of(folder: io.Folder, prefix: Str, trail: Trail?, selection: Selection?) -> List<Entry> {
+fn Surveyor.entries_of(edit self, folder: io.Folder, prefix: Str) -> List<Entry> {
   listing = match FileInfo.read_folder(folder.handle) {
     :ok(listed) => listed
     :failed(reason) => fail folder.error("", reason)
   }
 
   disk = file_details.metadata_of(folder).device
-  listing.filter_map(listed => {
-    var examined: Entry? = none
-    if selection is some(part) {
-      // A left-out name may be a disk that doesn't answer, so it's examined only to learn its kind.
-      if listed.kind is :link | :unknown {
-        examined = entry_in(folder, disk, listed, trail) catch _ { none }
-      }
-
-      is_folder = listed.kind == :folder or examined?.kind is some(:folder | :mount)
-      if part.leaves_out("{prefix}{listed.text()}", is_folder) {
-        return Entry { name: listed.name, inode: 0, kind: :left_out(is_folder) }
-      }
-    }
-
-    if examined is not none { return examined }
-    entry_in(folder, disk, listed, trail) catch e {
+  entries = listing.filter_map(listed => {
+    @selected_entry(folder, disk, listed, prefix) catch e {
       log_unreadable(e)
       Entry { name: listed.name, inode: 0, kind: :unreadable }
     }
   })
+
+  @note_links(entries, prefix)
+  entries
+}
+
+fn Surveyor.selected_entry(
+  self,
+  folder: io.Folder,
+  disk: Int,
+  listed: unix.Entry,
+  prefix: Str,
+) -> Entry? {
+  part = @selection else return entry_in(folder, disk, listed, @trail)
+
+  // A left-out name may be a disk that doesn't answer, so it's examined only to learn its kind.
+  examined = if listed.kind is :link | :unknown {
+    entry_in(folder, disk, listed, @trail) catch _ { none }
+  } else {
+    none
+  }
+
+  is_folder = listed.kind == :folder or examined?.kind is some(:folder | :mount)
+  if part.leaves_out("{prefix}{listed.text()}", is_folder) {
+    return Entry { name: listed.name, inode: 0, kind: :left_out(is_folder) }
+  }
+
+  examined else entry_in(folder, disk, listed, @trail)
+}
+
+// Tells the selection which of the source's files the copy takes by way of these entries.
+fn Surveyor.note_links(edit self, entries: [Entry], prefix: Str) {
+  edit part = @selection else return
+  walked = @trail else return
+  for entry in entries {
+    if not entry.is_followed { continue }
+    name = system.decode_file_name(entry.name)
+    if walked.overlap_of(name) is some(overlap) {
+      part.add_other_name(overlap.below_source, "{prefix}{name}/{overlap.below_link}")
+    }
+  }
 }
 
 // Returns none for a name that has been removed since the listing.
