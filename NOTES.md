@@ -6,6 +6,9 @@
   above it are marked "(part)".
 - **Does a kept link excuse a file that's left out under the link's name too?** It doesn't. With
   `--exclude 2026-12 --exclude '*.tmp'` and a link to 2026-12, opening 2026-12/a.tmp gives the warning.
+- **With `--only`, is the walk inside the folders on the way to a PATH?** `cp -L P/a P/z` isn't, so it
+  follows a link from a/ to P and reads z/ early. To keep rule 3, such a link is followed when there
+  are two or more PATHs. With one it stays a file of 0 bytes, and that copy gets the warning.
 
 ## Rules that must always hold
 1. An order that a sighting contradicts is dropped for good, and no other order is.

@@ -61,8 +61,9 @@ pub fn Trail.enter(edit self, below: Str) -> io.Folder {
 }
 
 // What a link in the folder that was entered last leads to. Returns none if it isn't to be
-// followed, since it leads nowhere or to a folder that the walk is inside.
-pub fn Trail.target_of(self, name: Str) -> Metadata? {
+// followed, since it leads nowhere or to a folder that the walk is inside. The copy isn't inside
+// the first `start_depth` of those.
+pub fn Trail.target_of(self, name: Str, start_depth: Size) -> Metadata? {
   link = @place_of(name).link_path()
   found = file_details.metadata(link, follow: true) catch io.Error { reason: :invalid, .. } {
     // Links that form a loop lead nowhere. If the path is too long, this fails too.
@@ -71,7 +72,7 @@ pub fn Trail.target_of(self, name: Str) -> Metadata? {
   }
 
   target = try found
-  if @folders.any(folder => folder.1 == identity_of(target)) { none } else { target }
+  if @folders[start_depth..].any(folder => folder.1 == identity_of(target)) { none } else { target }
 }
 
 // The part of the source that a link leads to, by its path below each. A path is empty, or ends in

@@ -210,6 +210,27 @@ test "a left-out folder gives no warning if it can't be listed or examined" with
   })
 }
 
+test "a link from one given path to a folder above it doesn't finish that path early"
+    with scenarios {
+  with_copy(() => {
+    file_details.make_symlink("..", "/in/a/2")
+    write_file("/in/a/3", "1")
+    tool = start_command("7 /in --every 100ms --follows-links --only a --only b")
+    wait(100ms)
+
+    // `cp -L in/a in/b` isn't inside in/, so it's in a/2/b, and hasn't reached a/3.
+    copy_each(["/in/a/1", "/in/b/1"])
+    expect not tool.stdout().contains("finished")
+
+    copy_each(["/in/c/1"])
+    expect not tool.stdout().contains("Warning")
+
+    // No other path can be reached early, so the link is a loop as usual.
+    expect run_command("7 /in --for 10ms --follows-links --only a").stdout
+      .starts_with("cp (7) in /in: 3 files, 2 B\n")
+  })
+}
+
 test "the first report comes soon, and the last at the time limit" with scenarios {
   with_copy(() => {
     result = run_command("7 /in --every 2s --for 4s")

@@ -50,7 +50,7 @@ pub Order is Shown {
 
 pub fn known_orders(selection: Selection? = none) -> List<Order> {
   var orders = List<Order>()
-  if given_paths(selection).size >= 2 {
+  if selection is some(part) and part.has_several_paths() {
     for sorting in [Sorting.listing, :inode, :name, :find] {
       orders.push(Order { top: sorting, sorting, shape: :depth_first, takes_paths: true })
     }

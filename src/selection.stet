@@ -74,6 +74,16 @@ fn Selection.is_asked_for(self, path: Str, is_folder: Bool) -> Bool {
     or folders_above(path).any(folder => @only.has(folder))
 }
 
+// The copy may then begin afresh at each path, and not at the top of the source.
+pub fn Selection.has_several_paths(self) -> Bool { @only.size >= 2 }
+
+// How many folders lie above where the copy may have begun, to come to this name. A link to one of
+// them is no loop for such a copy, and can take it to a later path early.
+pub fn Selection.start_depth(self, path: Str) -> Size {
+  if not @has_several_paths() { return 0 }
+  1 + (folders_above("{path}/").find_where(above => @only.has(above)) else return 0)
+}
+
 pub fn Selection.add_other_name(edit self, real_path: Str, take name: Text) {
   @other_names.get_or_insert(real_path, []).push(name)
 }

@@ -18,3 +18,13 @@ test paths_of {
   "mail mail/cur"            => "mail/cur: overlaps"
   "mail/cur/1 mail"          => "mail/cur/1: overlaps"
 }
+
+fn start_depth(path: Str) -> Int { Selection.new([], ["a", "m/c"]).start_depth(path) }
+
+test start_depth {
+  "a"        => 1
+  "a/b/link" => 1
+  "m/c"      => 2
+  "m/c/link" => 2
+  "m/link"   => 0
+}

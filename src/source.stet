@@ -99,21 +99,23 @@ fn Surveyor.selected_entry(
   listed: unix.Entry,
   prefix: Str,
 ) -> Entry? {
-  part = @selection else return entry_in(folder, disk, listed, @trail)
+  part = @selection else return entry_in(folder, disk, listed, @trail, 0)
+  path = "{prefix}{listed.text()}"
+  start_depth = part.start_depth(path)
 
   // A left-out name may be a disk that doesn't answer, so it's examined only to learn its kind.
   examined = if listed.kind is :link | :unknown {
-    entry_in(folder, disk, listed, @trail) catch _ { none }
+    entry_in(folder, disk, listed, @trail, start_depth) catch _ { none }
   } else {
     none
   }
 
   is_folder = listed.kind == :folder or examined?.kind is some(:folder | :mount)
-  if part.leaves_out("{prefix}{listed.text()}", is_folder) {
+  if part.leaves_out(path, is_folder) {
     return Entry { name: listed.name, inode: 0, kind: :left_out(is_folder) }
   }
 
-  examined else entry_in(folder, disk, listed, @trail)
+  examined else entry_in(folder, disk, listed, @trail, start_depth)
 }
 
 // Tells the selection which of the source's files the copy takes by way of these entries.
@@ -130,10 +132,16 @@ fn Surveyor.note_links(edit self, entries: [Entry], prefix: Str) {
 }
 
 // Returns none for a name that has been removed since the listing.
-fn entry_in(folder: io.Folder, disk: Int, listed: unix.Entry, trail: Trail?) -> Entry? {
+fn entry_in(
+  folder: io.Folder,
+  disk: Int,
+  listed: unix.Entry,
+  trail: Trail?,
+  start_depth: Size,
+) -> Entry? {
   own = try file_details.metadata_in(folder, listed.text())
   target = if own.kind == :link and trail is some(walked) {
-    walked.target_of(listed.text())
+    walked.target_of(listed.text(), start_depth)
   } else {
     none
   }
