@@ -1,7 +1,7 @@
 // The patterns of `--exclude`. They and the paths are in `system.decode_file_name`'s form.
 import glob
 
-pub type Pattern { names: List<Text>, is_anchored: Bool, needs_folder: Bool }
+type Pattern { names: List<Text>, is_anchored: Bool, needs_folder: Bool }
 
 pub type PatternError = no_name(Text) | unsupported(Text)
 
@@ -14,7 +14,7 @@ pub PatternError is Shown {
   }
 }
 
-pub fn Pattern.parse(text: Str) -> Pattern {
+fn Pattern.parse(text: Str) -> Pattern {
   if text.trim_chars("/").is_empty() { fail PatternError.no_name(text) }
   if text.has('[') or text.has('\\') or text.contains("**") { fail PatternError.unsupported(text) }
 
@@ -29,7 +29,7 @@ pub fn Pattern.parse(text: Str) -> Pattern {
 }
 
 // Takes a path below the source. It doesn't ask whether a folder above that matches.
-pub fn Pattern.matches(self, path: Str, is_folder: Bool) -> Bool {
+fn Pattern.matches(self, path: Str, is_folder: Bool) -> Bool {
   if @needs_folder and not is_folder { return false }
 
   var above: Str? = path
@@ -40,4 +40,27 @@ pub fn Pattern.matches(self, path: Str, is_folder: Bool) -> Bool {
   }
 
   above is none or not @is_anchored
+}
+
+// A file of patterns may have thousands, so those whose last name has no wildcard are kept by it.
+pub type Patterns { by_last_name: Map<Text, List<Pattern>> = Map(), others: List<Pattern> = [] }
+
+pub fn Patterns.parse(texts: [Text]) -> Patterns {
+  var patterns = Patterns {}
+  for text in texts {
+    pattern = Pattern.parse(text)
+    if pattern.names.last() is some(name) and not name.has('*') and not name.has('?') {
+      patterns.by_last_name.get_or_insert(name, []).push(pattern)
+    } else {
+      patterns.others.push(pattern)
+    }
+  }
+
+  patterns
+}
+
+pub fn Patterns.any_matches(self, path: Str, is_folder: Bool) -> Bool {
+  named = @by_last_name.get(path.cut_last('/').1 else path)
+  (named is some(alike) and alike.any(pattern => pattern.matches(path, is_folder)))
+    or @others.any(pattern => pattern.matches(path, is_folder))
 }

@@ -2,7 +2,7 @@ import system
 
 // A path that ends in a slash is a folder.
 fn matched(pattern: Str, path: Str) -> Bool {
-  Pattern.parse(pattern).matches(path.trim_suffix("/"), path.ends_with("/"))
+  Patterns.parse([pattern]).any_matches(path.trim_suffix("/"), path.ends_with("/"))
 }
 
 test matched {
@@ -40,6 +40,12 @@ test matched {
 test "a byte that isn't UTF-8 is one character, and matches only itself" {
   (odd, other) = (system.decode_file_name([0xff]), system.decode_file_name([0xfe]))
   expect matched("a?", "a{odd}") and matched("*{odd}", "a{odd}") and not matched(other, odd)
+}
+
+test "each of several patterns with one last name is tried" {
+  patterns = Patterns.parse(["a/x", "b/x", "c/?"])
+  expect patterns.any_matches(each("a/x", "b/x", "c/x"), false)
+    and not patterns.any_matches("d/x", false)
 }
 
 expect Pattern.parse(each("", "/", "//")) fails :no_name(_)
@@ -83,7 +89,7 @@ test "a pattern matches as a plain model does" (
   names = words.map(word => word.text)
   tails = List.filled_by(if start == "" { names.size } else { 1 }, at => names[at..].join("/"))
 
-  pattern = Pattern.parse("{start}{body}{if needs_folder { "/" } else { "" }}")
-  expect pattern.matches(names.join("/"), is_folder)
+  patterns = Patterns.parse(["{start}{body}{if needs_folder { "/" } else { "" }}"])
+  expect patterns.any_matches(names.join("/"), is_folder)
     == (tails.any(tail => fits(body, tail)) and (is_folder or not needs_folder))
 }

@@ -1,10 +1,10 @@
 // Which part of the source the copy takes. Paths are below the source, and in
 // `system.decode_file_name`'s form.
 import system
-import ./patterns { Pattern }
+import ./patterns { Patterns }
 
 pub type Selection {
-  patterns: List<Pattern>,
+  patterns: Patterns,
   pub readonly only: Map<Text, Text>,  // each path of `--only` in its turn, and how it was typed
   on_the_way: Set<Text>,               // the folders above those
   // For a real path, the paths by which kept links reach it. Each is empty or ends in a slash.
@@ -41,7 +41,7 @@ pub fn Selection.new(patterns: [Text], typed_paths: [Text]) -> Selection {
     }
   }
 
-  Selection { patterns: patterns.map(text => Pattern.parse(text)), only, on_the_way }
+  Selection { patterns: Patterns.parse(patterns), only, on_the_way }
 }
 
 fn plain_path(typed: Str) -> Text {
@@ -64,7 +64,7 @@ fn folders_above(path: Str) -> List<Str> {
 
 // Takes a name in a folder that's kept.
 pub fn Selection.leaves_out(self, path: Str, is_folder: Bool) -> Bool {
-  not @is_asked_for(path, is_folder) or @patterns.any(pattern => pattern.matches(path, is_folder))
+  not @is_asked_for(path, is_folder) or @patterns.any_matches(path, is_folder)
 }
 
 fn Selection.is_asked_for(self, path: Str, is_folder: Bool) -> Bool {
