@@ -41,11 +41,22 @@ pub type Folder {
   claim @first_file <= @own_files_end <= @files_end
   claim fill(@subfolders, @own_files_end, @files_end)
   claim every subfolder in @subfolders { subfolder.unreadable_names <= @unreadable_names }
+  claim every subfolder in @subfolders { @left_out.takes_in(subfolder.left_out) }
 
 // What's left out at any depth, apart from what's inside a left-out folder.
 pub data LeftOut { folders: Size = 0, files: Size = 0 }
 
-pub fn Folder.is_part(self) -> Bool { @left_out.folders > 0 or @left_out.files > 0 }
+spec fn LeftOut.takes_in(self, other: LeftOut) -> Bool {
+  other.folders <= @folders and other.files <= @files
+}
+
+pub fn Folder.is_part(self) -> Bool {
+  // The harm to rule out: a branch that looks whole, with one inside it that isn't.
+  claim result or every subfolder in @subfolders { subfolder.left_out == LeftOut {} }
+  claim result == (@left_out != LeftOut {})
+
+  @left_out.folders > 0 or @left_out.files > 0
+}
 
 // The folders have the files `start..end` between them, with no gap and no overlap.
 spec fn fill(folders: [Folder], start: Int, end: Int) -> Bool {
@@ -191,8 +202,9 @@ fn Found.add_folder(
     // Each subfolder begins where the last one ended.
     invariant own_files_end <= @files.size and fill(subfolders, own_files_end, @files.size)
 
-    // The count takes in each subfolder so far.
+    // The counts take in each subfolder so far.
     invariant every subfolder in subfolders { subfolder.unreadable_names <= unreadable_names }
+    invariant every subfolder in subfolders { left_out.takes_in(subfolder.left_out) }
 
     below = joined(path, entry.name)
     subfolder = @add_folder(below, entry, kind == :mount, list)
