@@ -1,6 +1,7 @@
 #!/usr/bin/env python3
 """Attaches the built program to a real `find` and a real `tar`, in a source with a large folder."""
 import os
+import shutil
 import subprocess
 import sys
 
@@ -27,6 +28,18 @@ def tar_drops_it_in_the_large_folder():
     assert "  as listed, depth first\n" in reports[-1][0], reports[-1]
 
 
+def find_sorts_by_all_the_names():
+    """Too few files are kept for find to sort them, were it not for the others."""
+    files, reports = watch("find src -name '*.tmp' -prune -o -type f -print | tar -cf - -T -",
+                           ["--exclude", "*.tmp"], step=250)
+    assert len(files) == 9000 and files == sorted(files, key=lambda path: os.stat(path).st_ino)
+
+    # Only three orders are named. In one folder, find's agrees with the four that go by inode.
+    last = reports[-1][0]
+    assert ": 9,000 files, " in last and "Orders     5 of 25 left" in last, last
+    assert "  by inode, depth first\n" in last, last
+
+
 # On some kinds of disk, such as tmpfs and NFS, find doesn't sort.
 if subprocess.check_output(["stat", "-f", "-c", "%t", "."], text=True).strip() != "ef53":
     with open(os.environ["SKIP_FILE"], "w") as reason:
@@ -39,3 +52,8 @@ for number in range(20):
     make_folder(f"src/docs/{number}", 500, 1000)
 find_keeps_its_order()
 tar_drops_it_in_the_large_folder()
+
+shutil.rmtree("src")
+make_folder("src", 9000, 1000)
+make_folder("src", 2000, 1000, name="{}.tmp")
+find_sorts_by_all_the_names()

@@ -33,6 +33,23 @@ def link_that_is_not_followed():
     assert any("\nNow        2026-12/" in report for report, _, _ in reports)
 
 
+def link_that_is_left_out():
+    _, reports = watch("tar -h --sort=name --exclude=0-latest -cf - src",
+                       [*FOLLOW, "--exclude", "0-latest"])
+    last = reports[-1][0]
+    assert ": 9,000 files, " in last and "\nLeft out   1 folder, 0 files\n" in last, last
+    assert any("\nNow        2026-12/" in report for report, _, _ in reports)
+
+
+def link_to_what_is_left_out():
+    files, reports = watch("tar -h --sort=name --exclude=2026-12 -cf - src",
+                           [*FOLLOW, "--exclude", "2026-12"])
+    assert sum(path.startswith("src/0-latest/") for path in files) == 3000
+    for report, _, _ in reports:
+        assert ": 9,000 files, " in report and "which is left out" not in report, report
+    assert branches("finished", reports[-1][0]) == ["0-latest/", "2026-10/"], reports[-1]
+
+
 def link_to_a_folder_outside():
     _, reports = watch("tar -h --sort=name -cf - src", FOLLOW, step=20)
     for report in during(0, 500, reports):
@@ -46,6 +63,8 @@ for month in [10, 11, 12]:
 os.symlink("2026-12", "src/0-latest")
 link_to_the_last_branch()
 link_that_is_not_followed()
+link_that_is_left_out()
+link_to_what_is_left_out()
 
 shutil.rmtree("src")
 make_folder("src/b", 500, 2000)

@@ -12,11 +12,11 @@ from pathlib import Path
 LEAD = 200
 
 
-def make_folder(path, count, size):
+def make_folder(path, count, size, name="{:06}"):
     """The files' inodes and listing don't follow their names."""
-    Path(path).mkdir(parents=True)
+    Path(path).mkdir(parents=True, exist_ok=True)
     for number in random.Random(path).sample(range(count), count):
-        Path(path, f"{number:06}").write_bytes(b"x" * size)
+        Path(path, name.format(number)).write_bytes(b"x" * size)
 
 
 def watch(command, options=(), step=100):
