@@ -30,8 +30,52 @@ Orders     4 of 25 left after 428 sightings
 ```
 
 The report is redrawn each second until the process ends. In a pipe or a file, each report follows the
-last. `--every 30s` sets the interval, and `--for 10s` stops early. The exit code is 2 if the process
-or the folder can't be watched, 1 if watching or printing fails, and otherwise 0.
+last. `--every 30s` sets the interval, and `--for 10s` stops early. The exit code is 2 if an option is
+wrong or the process or the folder can't be watched, 1 if watching or printing fails, and otherwise 0.
+
+## Copies that take part of the source
+Say what the copy leaves out, since the tool can't see that for itself. Otherwise the time left is too
+long, and folders that were never copied are called finished. Each option can be repeated.
+
+    tar -cf backup.tar --exclude=cache --exclude='*.tmp' /home &
+    tmp/main $! /home --exclude cache --exclude '*.tmp'
+
+    tar -C /backup -cf part.tar mail/cur docs &
+    tmp/main $! /backup --only mail/cur --only docs
+
+    cp -a /backup/video /backup/mail/cur /restored &
+    tmp/main $! /backup --only video --only mail/cur
+
+- `--exclude PATTERN` leaves out each file or folder that matches, with all below it. A pattern matches
+  the last whole names of a path below the source, or the whole path if it begins with `/` or `./`. A
+  final `/` matches only folders. `*` matches any characters and `?` one, leading dots included, but
+  never `/`. Case matters. A pattern is refused if it's empty, only slashes, or has `[`, `\` or `**`.
+- `--exclude-from FILE` gives a pattern on each line. Empty lines, and those that begin with `#`, are
+  skipped.
+- `--only PATH` names a file or folder below the source, relative to it. All that isn't such a path,
+  inside one or on the way to one is left out, and exclusion wins over it. Give the paths in the
+  copy's order. A PATH is refused if it's missing, absolute or the source itself, has `..`, passes
+  through a link, or is equal to or inside another.
+
+What's left out is in no total, count, time or branch line, and a left-out folder is never listed. A
+row such as `Left out   3 folders, 500 files` counts it, apart from what's inside those folders. A
+branch with anything left out, at any depth, is shown as `docs/ (part)`, and is finished when the rest
+is passed.
+
+If a left-out file is seen open, that report and each later one warns "the copy opened docs/f1.tmp,
+which is left out". The options then probably don't match the copy's. Files of the first sample, a
+shell's script and files that are being written give no warning.
+
+**GNU tar's patterns differ,** so they may need rewriting:
+
+| | `tar --exclude` | Here |
+|-|-|-|
+| `*` and `?` | match `/` too, so `a*.o` leaves out a/b/c.o | stay within one name |
+| The path that's matched | begins as tar was given it, so `home/cache` fits `tar … home` | is below the source, so write `/cache` |
+| A leading `/` or `./` | fits only if tar's own path begins so | is the top of the source |
+| A final `/` | matches nothing | matches only folders |
+| `[oa]`, `\` and `**` | are accepted | are refused, so write `*.o` and `*.a` |
+| A file of patterns | has no comments, and loses spaces at a line's end | skips `#` lines, and keeps spaces |
 
 ## Copies that follow links
 Give `--follows-links` if the copy follows the symbolic links in the source, as `tar -h`, `cp -L`,
@@ -44,9 +88,14 @@ left is too short, and soon no order fits.
 
 With the option:
 - A link to a folder is a branch under the link's name, and a link to a file is a file of the target's
-  size, whether the target is inside the source or outside. What's reached twice counts twice, in the
-  totals and in the time.
+  size, whether the target is inside the source or outside. What's reached twice counts twice in the
+  totals. The time range covers both a copy that reads it twice and one that reads it once, as plain
+  `tar -h` and `cp -aL` do.
 - A link that leads nowhere, or to a folder that the walk is already inside, stays a file of 0 bytes.
+  With two or more `--only`, the walk begins at each path, and isn't inside the folders on the way.
+- Patterns go by a link's own path, and a link that would be followed to a folder counts as a folder.
+  A left-out link isn't followed. A kept link to something left out is followed as usual, and the files
+  that are kept by way of it give no warning.
 - A file that a followed link leads to, or that's below a folder that one leads to, is never current
   or sighted under any of its names, hard links included. It's passed only when every remaining order
   says so.
@@ -68,19 +117,27 @@ With the option:
   - a copy that goes round a link to a folder that it's already inside, as `tar -h` does
 - **A script that starts a program for each tiny file may go unsighted,** since each file is open for
   only some microseconds. The counts then stay unknown.
-- **There's no option to say whether the copy skips holes or hard links.** The time range covers both,
-  so with 30 hard-linked snapshots ahead, its ends are over 30 times apart.
+- **There's no option to say whether the copy skips holes, hard links or what it reaches twice.** The
+  time range covers both, so with 30 hard-linked snapshots ahead, its ends are over 30 times apart.
+- **A followed link hides its target's hard links too.** So a link such as `latest`, to one of 30
+  hard-linked snapshots, keeps the shared files of all 30 from being sighted.
+- **A link above the walk, such as to the source's parent, is followed,** and the folders that the walk
+  was inside are counted again. `cp -L` and `find -L` stop at those, so for them the total is too high.
 
 ## How it works
 It surveys the source folder, and then looks in /proc every 10 ms for files that the process or its
 descendants have open. A newly opened file is a *sighting*, unless the first sample had it, it's a
-shell's script or a followed link leads to it. It tests 25 walking orders against these:
+shell's script, it's left out or a followed link leads to it. It tests 25 or 29 walking orders
+against these:
 
 - Each folder is sorted as listed (`tar`), by inode (`cp`), by name, by path or alphabetically, and
   walked depth first, files before folders, folders before files or level by level.
 - Four more have a top level that the shell sorted, as in `cp -a source/* target`.
-- The last is "as find lists, depth first". It takes each folder's names as they're listed, in batches
-  of 100,000, and sorts a batch by inode if it has over 10,000. A subfolder is one name.
+- The 25th is "as find lists, depth first". It takes each folder's names as they're listed, in batches
+  of 100,000, and sorts a batch by inode if it has over 10,000. A subfolder is one name, and left-out
+  names count too.
+- With two or more `--only`, four more take the paths as given, and walk each depth first: as listed,
+  by inode, by name, or as find lists.
 - A disk that's mounted below the source hides the inode that `cp` or `find` sorts it by. So an order
   that sorts it by inode doesn't compare its files with any others.
 
@@ -99,14 +156,15 @@ wide until some have gone by. It's also wide while sparse or hard-linked files a
 covers both a copy that reads them in full and one that skips the holes and the further names.
 
 With a warm cache, a million files take about 4 s and 170 MB to survey, or twice that if they're all
-in one folder. Following a million links takes about 11 s.
+in one folder. Following a million links takes about 11 s. Each pattern with a wildcard in its last
+name adds about 30 ms for a million files, and the others cost next to nothing.
 
 ## What's checked
-**Proved,** given the samples, each order's ranking of the files, and which files the survey found that
-followed links lead to:
+**Proved,** given the samples, each order's ranking of the files, and which files the survey kept and
+found that followed links lead to:
 - A file that a followed link leads to is never current or sighted, and is passed exactly when an order
   remains and every remaining one puts it before a sighted file.
-- Any other file is sighted exactly when a sample has it open, it isn't current already, and the first
+- Any other kept file is sighted exactly when a sample has it open, it isn't current already, and the first
   sample didn't have it. Each such file that's open is current, and so are those that were sighted last.
 - An order is dropped exactly when it puts a newly sighted file before one that was sighted earlier,
   and it never comes back.
@@ -115,19 +173,26 @@ followed links lead to:
 - If the copy only moves forward through one of the orders, that order is kept all through the run,
   and only files before the one that the copy is in, or died in, are called passed. It may reach a
   mounted disk that's sorted by inode at any point. Samples may miss any file. Those of the first sample,
-  and those that followed links lead to, may be open at any time. This assumes that every other sampled
-  file is one that the copy has been in since the sample before. The limits above, or leaving out
-  `--follows-links`, can make that false.
-- Passed, current, pending and unknown files add up to the survey's total.
+  those that are left out and those that followed links lead to may be open at any time. This assumes
+  that every other sampled file is one that the copy has been in since the sample before. The limits
+  above, or leaving out `--follows-links`, can make that false. A kept file that the copy skips is
+  called passed all the same.
+- Passed, current, pending and unknown files add up to the total of what's kept. A path that the survey
+  lacks makes no file current or sighted.
 - A branch is finished exactly when all the files that the survey gives it are passed, and nothing in
   it was unreadable. Those are its own files and all its subfolders', so each branch within it is
   finished too, and no path below it leads to a file that isn't passed.
+- A branch counts as a part if the survey found anything left out in it, and then so does each above it.
+- A left-out file is noted for the warning as soon as a sample has one that the first sample didn't,
+  and that note never changes. Telling whether a file is left out is only tested.
 
 A path that's looked up is proved to lead to a file of that name below that folder. That each surveyed
 file is found by its path is only tested.
 
 **Only tested:**
 - That the survey holds what's on the disk, including which folders are mounts and what's unreadable.
+- That the survey lacks just what the options leave out, and counts it. Patterns and generated sources
+  are compared with plain models, and test/part.py watches a real `tar`.
 - Following links, and finding the files that they lead to. Generated sources are compared with a plain
   model, and test/links.py watches a real `tar -h`.
 - The rankings, which are compared with plain models, and which files they leave uncompared.
@@ -137,9 +202,10 @@ file is found by its path is only tested.
 - That a file stops being current once the copy has moved on, and which one is shown as the position.
 - The costs and the time range. The range is an estimate, tested on simulated copies of generated
   trees at a steady speed. test/time_left.py checks it loosely against a real `tar`.
-- The display. Its branch lines are compared with a plain model that goes by paths. test/copies.py
-  checks the counts, and the finished, current and pending lines at every level, against real runs of
-  `cp`, `tar` and Python's `os.walk`. slow/million.sh does so for the first two with a million files.
+- The display, including "(part)" and the warnings. Its branch lines are compared with a plain model
+  that goes by paths. test/copies.py checks the counts, and the finished, current and pending lines at
+  every level, against real runs of `cp`, `tar` and Python's `os.walk`. slow/million.sh does so for the
+  first two with a million files.
 
 **Checked when it's built:** the program has no way to change a file, signal or start a process, or
 use the network.
