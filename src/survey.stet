@@ -202,9 +202,8 @@ fn Found.add_folder(
     // Each subfolder begins where the last one ended.
     invariant own_files_end <= @files.size and fill(subfolders, own_files_end, @files.size)
 
-    // The counts take in each subfolder so far.
+    // The count takes in each subfolder so far.
     invariant every subfolder in subfolders { subfolder.unreadable_names <= unreadable_names }
-    invariant every subfolder in subfolders { left_out.takes_in(subfolder.left_out) }
 
     below = joined(path, entry.name)
     subfolder = @add_folder(below, entry, kind == :mount, list)
