@@ -305,9 +305,9 @@ test "a bad pattern or an unreadable file of them is refused" with scenarios {
       == refusal("the pattern \"\" is empty or has only slashes")
     write_file("/skip", "a\n*.[oa]\n")
     expect run_command("7 /in {each("--exclude *.[oa]", "--exclude-from /skip")}")
-      == refusal("the pattern \"*.[oa]\" has [, \\ or **, which aren't supported")
+      == refusal("the pattern *.[oa] has [, \\ or **, which aren't supported")
     expect run_command("7 /in --exclude **/cache")
-      == refusal("the pattern \"**/cache\" has [, \\ or **, which aren't supported")
+      == refusal("the pattern **/cache has [, \\ or **, which aren't supported")
     expect run_command("7 /in --exclude-from /x") == refusal("\"/x\": no such file or folder")
   })
 }

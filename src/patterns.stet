@@ -1,5 +1,6 @@
 // The patterns of `--exclude`. They and the paths are in `system.decode_file_name`'s form.
 import glob
+import system
 
 type Pattern { names: List<Text>, is_anchored: Bool, needs_folder: Bool }
 
@@ -9,7 +10,10 @@ pub PatternError is Shown {
   fn text(self) -> LogLine {
     match self {
       :no_name(pattern) => "the pattern {pattern} is empty or has only slashes"
-      :unsupported(pattern) => "the pattern {pattern} has [, \\ or **, which aren't supported"
+      :unsupported(pattern) => {
+        typed = system.unquoted_line(pattern)  // Quoting would hide a backslash.
+        "the pattern {typed} has [, \\ or **, which aren't supported"
+      }
     }
   }
 }

@@ -120,6 +120,7 @@ def wrong_options():
         ["--exclude", ""],
         ["--exclude", "*.[oa]"],
         ["--exclude", "**/cache"],
+        ["--exclude", "a\\b"],
         ["--exclude-from", "missing"],
         ["--only", "nothing"],
         ["--only", "."],
