@@ -177,17 +177,16 @@ found that followed links lead to:
   that every other sampled file is one that the copy has been in since the sample before. The limits
   above, or leaving out `--follows-links`, can make that false. A kept file that the copy skips is
   called passed all the same.
-- Passed, current, pending and unknown files add up to the total of what's kept. A path that the survey
-  lacks makes no file current or sighted.
+- Passed, current, pending and unknown files add up to the total of what's kept.
 - A branch is finished exactly when all the files that the survey gives it are passed, and nothing in
   it was unreadable. Those are its own files and all its subfolders', so each branch within it is
   finished too, and no path below it leads to a file that isn't passed.
-- A branch counts as a part if the survey found anything left out in it, and then so does each above it.
+- If a branch counts as a part, so does each above it. Finding what a branch lacks is only tested.
 - A left-out file is noted for the warning as soon as a sample has one that the first sample didn't,
   and that note never changes. Telling whether a file is left out is only tested.
 
 A path that's looked up is proved to lead to a file of that name below that folder. That each surveyed
-file is found by its path is only tested.
+file is found by its path, and that no left-out one is, is only tested.
 
 **Only tested:**
 - That the survey holds what's on the disk, including which folders are mounts and what's unreadable.

@@ -28,6 +28,12 @@ pub fn Progress.new(take tree: Survey) -> Progress {
 }
 
 pub fn Progress.observe(edit self, sample: Sample, now: MonotonicTime) {
+  // No sample's left-out file goes unnoted.
+  claim if @tree.selection is some(part) and old @strays.first is none {
+    (@strays.first is not none)
+      == any open in sample.files { (old @strays).is_stray(part, open.path) }
+  }
+
   (before, guess) = (@tracker.current, @tracker.guess)
   @tracker.observe(@tree, sample.files)
 

@@ -9,7 +9,7 @@ pub type Strays {
 }
   claim @first is none or @found_open is not none
 
-spec fn Strays.is_stray(self, selection: Selection, path: [u8]) -> Bool {
+pub spec fn Strays.is_stray(self, selection: Selection, path: [u8]) -> Bool {
   @found_open is some(paths) and not paths.any(each => each == path) and selection.never_takes(path)
 }
 
