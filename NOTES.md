@@ -1,14 +1,10 @@
 # Notes
 
 ## Open questions
-- **Is a folder shown if all of its files are left out,** as cache/ is by `--exclude 'cache/*'`? It
-  isn't, like any folder with no files, since it would be "finished" from the start. The branches
-  above it are marked "(part)".
-- **Does a kept link excuse a file that's left out under the link's name too?** It doesn't. With
-  `--exclude 2026-12 --exclude '*.tmp'` and a link to 2026-12, opening 2026-12/a.tmp gives the warning.
-- **With `--only`, is the walk inside the folders on the way to a PATH?** `cp -L P/a P/z` isn't, so it
-  follows a link from a/ to P and reads z/ early. To keep rule 3, such a link is followed when there
-  are two or more PATHs. With one it stays a file of 0 bytes, and that copy gets the warning.
+- **Should `--rest` spell out a folder that has something left out?** It doesn't, since a folder with
+  no passed file is always one entry. So with `--only mail/cur` the list may have `mail/`, and tar then
+  takes all of mail/ unless it's told what to exclude. Naming only what's kept would spare that, but
+  with `--exclude '*.tmp'` the list could have nearly every file.
 
 ## Rules that must always hold
 1. An order that a sighting contradicts is dropped for good, and no other order is.
@@ -27,6 +23,9 @@
 9. A left-out file is never counted, current, sighted or passed, and a branch that lacks one is never
    shown without "(part)".
 10. Leaving names out never changes how an order ranks the rest.
+11. In the list of `--rest`, each current, pending or unknown file is covered by exactly one entry, and
+    no passed file by any.
+12. With `--rest`, standard output has the list and nothing else.
 
 ## Other rules
 - In a pattern or a PATH, several slashes count as one. In a PATH, a name that's `.` is ignored. The
@@ -38,6 +37,11 @@
 - A left-out link whose target can't be examined counts as a file.
 - The warning of a left-out file goes by the file's real path, and by the options alone. So it's given
   for a file that's newer than the survey too, but never for a folder or a file outside the source.
+- A kept link doesn't excuse a file that's left out under the link's name too. With
+  `--exclude 2026-12 --exclude '*.tmp'` and a link to 2026-12, opening 2026-12/a.tmp gives the warning.
+- A link from a PATH to a folder on the way is followed when there are two or more PATHs, since
+  `cp -L P/a P/z` follows one from a/ to P and reads z/ early. With one PATH it stays a file of 0 bytes,
+  and a copy that follows it gets the warning.
 - Under the orders that take the paths as given, a mounted disk that's a PATH or is on the way to one
   has a known place.
 - Anything but a folder counts as a file. Pipes, devices and links that aren't followed have 0 bytes.
@@ -77,4 +81,7 @@
 - The report warns after 5 s with no new file or offset, and while a descendant won't show its files.
 - Alphabetical order ignores case and punctuation, as en_US does for ASCII names. Other characters
   sort by their bytes.
-- Folders with no kept files aren't shown among the branches.
+- Folders with no kept files aren't shown among the branches. That includes one whose files are all
+  left out, as cache/ is by `--exclude 'cache/*'`, and the branches above it are marked "(part)".
+- In the list of `--rest`, a left-out name has no entry of its own. A kept folder whose files are all
+  left out is listed like an empty one.
