@@ -1,20 +1,22 @@
 // Shows each report. On a terminal it replaces the one before, and elsewhere it follows it.
 import io
 import unicode
-import unix { Terminal }
+import unix { Stderr, Stream, Terminal }
 import ./report { Page }
 
-pub type Display { is_terminal: Bool, lines_shown: Int = 0 }
+pub type Display { stream: Stream, is_terminal: Bool, lines_shown: Int = 0 }
 
 const log_page = Page { columns: 100, rows: 40 }
 
-pub fn Display.new() -> Display { Display { is_terminal: Terminal.is_terminal(:output) } }
+pub fn Display.new(stream: Stream) -> Display {
+  Display { stream, is_terminal: Terminal.is_terminal(stream) }
+}
 
 // On a terminal it leaves the last column and row free, since a line that wrapped or scrolled away
 // couldn't be replaced.
 pub fn Display.page(self) -> Page {
   if not @is_terminal { return log_page }
-  match Terminal.size(:output) {
+  match Terminal.size(@stream) {
     :ok(columns, rows) if columns > 1 and rows > 1 => Page { columns: columns - 1, rows: rows - 1 }
     else => Page { columns: 79, rows: 23 }
   }
@@ -34,5 +36,9 @@ pub fn Display.show(edit self, lines: [Text]) {
     @lines_shown = lines.size
   }
 
-  io.write_stdout(text)
+  if @stream == :output {
+    io.write_stdout(text)
+  } else if Stderr.write(text) is :failed(reason) {
+    fail io.error("/dev/stderr", reason)
+  }
 }

@@ -7,6 +7,7 @@ import ./display { Display }
 import ./process { Pid, Watched }
 import ./progress { Progress }
 import ./report
+import ./rest
 import ./selection { Selection }
 import ./source
 import ./wording { name_text }
@@ -21,6 +22,7 @@ data Options {
   exclude: List<Text>,  // leave out each file or folder that matches
   exclude_from: List<cli.File>,  // a file with such a pattern on each line
   only: List<Text>,  // leave out all but this file or folder, which is relative to the source
+  rest: Bool,  // report to standard error, and then list what isn't passed, for tar --null -T
 }
 
 type Interval = Duration where it > 0s, "has to be more than 0s"
@@ -38,11 +40,11 @@ Options is cli.Cli {
 const sample_interval = 10ms
 const longest_wait_for_first_report = 1s
 
-// Reports until the process ends, or the time limit is reached.
+// Reports until the process ends, or the time limit is reached. With `--rest`, the list follows.
 fn watch(take watched: Watched, folder: [u8], take progress: Progress, options: Options) {
   title = "{name_text(watched.name)} ({watched.pid}) in {name_text(folder)}"
   start = Clock.monotonic()
-  var display = Display.new()
+  var display = Display.new(if options.rest { :error } else { :output })
   var next_report = start + min(options.every, longest_wait_for_first_report)
   loop {
     sample = watched.sample(folder)
@@ -54,6 +56,10 @@ fn watch(take watched: Watched, folder: [u8], take progress: Progress, options: 
     if is_last or now >= next_report {
       display.show(report.report_lines(title, progress, phase, now, display.page()))
       next_report = Clock.monotonic() + options.every
+    }
+
+    if is_last and options.rest {
+      io.write_stdout(rest.listing(progress.tree, progress.census().0))
     }
 
     if is_last or tasks.sleep(sample_interval) != :woke { return }

@@ -344,3 +344,136 @@ test "a reader that goes away ends the tool" with scenarios {
     expect tool.wait_for_exit(2s) == 1
   })
 }
+
+// Process 7 is running, and the source is /src.
+fn with_nine_files(scene: fn()) {
+  with_copy(() => {
+    for path in "a/1 a/2 b/1 b/2 b/3 b/s/1 c/1 c/2 z".words() { write_file("/src/{path}", "1") }
+    io.make_folders("/src/e")
+    scene()
+  })
+}
+
+// Starts the tool with `--rest`, and then has the process open each path in turn.
+fn watch_for_rest(paths: Str, options: Str = "") -> scenarios.HostProcess {
+  tool = start_command("7 /src --rest {options}")
+  wait(100ms)
+  copy_each(paths.words().map(path => system.any_path("/src/{path}")))
+  tool
+}
+
+fn list_of(entries: Str) -> Text { entries.words().map(entry => "{entry}\u{0}").join("") }
+
+fn list_after_death(tool: scenarios.HostProcess) -> Text {
+  expect tool.stdout() == ""
+  io.remove_tree("/proc/7")
+  expect tool.wait_for_exit(1s) == 0
+  tool.stdout()
+}
+
+test "the rest is listed when the copy dies, and the reports go to standard error" with scenarios {
+  with_nine_files(() => {
+    tool = watch_for_rest("a/1 a/2 b/1 b/2")
+    expect list_after_death(tool) == list_of("b/2 b/3 b/s/ c/ e/ z")
+    expect last_report(tool.stderr()).contains("\n3 passed, 1 current, ")
+  })
+}
+
+test "the rest is listed when the time runs out" with scenarios {
+  with_nine_files(() => {
+    tool = watch_for_rest("a/1 a/2 b/1 b/2", "--for 3s")
+    expect tool.wait_for_exit(2s) == 0
+    expect tool.stdout() == list_of("b/2 b/3 b/s/ c/ e/ z")
+  })
+}
+
+test "with no sighting, the rest is the whole top level" with scenarios {
+  with_nine_files(() => {
+    if each(false, true) { open_in(7, 3, "/src/b/2") }
+    expect list_after_death(watch_for_rest("")) == list_of("a/ b/ c/ e/ z")
+  })
+}
+
+test "when no order fits, the rest lacks only the files that were seen" with scenarios {
+  with_nine_files(() => {
+    tool = watch_for_rest("a/1 c/1 a/2 b/1")
+    expect list_after_death(tool) == list_of("b/ c/2 e/ z")
+    expect last_report(tool.stderr()).contains("none fits")
+  })
+}
+
+test "a link to a folder is listed as a folder only if it's followed" with scenarios {
+  with_nine_files(() => {
+    io.make_folders("/src/a/x")
+    for name in [1, 2] { write_file("/outside/{name}", "1") }
+    file_details.make_symlink("/outside", "/src/l")
+    (options, link) = each(("", "l"), ("--follows-links", "l/"))
+    expect list_after_death(watch_for_rest("a/1 a/2 b/1 b/2", options))
+      == list_of("a/x/ b/2 b/3 b/s/ c/ e/ {link} z")
+  })
+}
+
+test "a folder that can't be listed is in the rest, and a name that can't be examined isn't"
+    with scenarios {
+  with_nine_files(() => {
+    write_file("/src/a/x/1", "1")
+    file_details.chmod("/src/a/x", 0)
+    main_host().edit_disk(disk => disk.denied = ["/src/b/3", "/src/c/1", "/src/z"])
+    tool = watch_for_rest("a/1 a/2 b/1 b/2")
+    expect list_after_death(tool) == list_of("a/x/ b/2 b/s/ c/ e/")
+    expect last_report(tool.stderr()).contains("the survey lacks 4 unreadable files or folders")
+  })
+}
+
+test "a left-out name has no entry of its own, and a part is still one entry" with scenarios {
+  with_nine_files(() => {
+    (options, entries) = each(
+      ("--exclude 3 --exclude e --exclude c/1 --exclude s/*", "b/2 b/s/ c/ z"),
+      ("--only b --only c/2", "b/2 b/3 b/s/ c/"),
+    )
+    expect list_after_death(watch_for_rest("b/1 b/2", options)) == list_of(entries)
+  })
+}
+
+test "nothing is listed for an empty source or a missing process" with scenarios {
+  with_nine_files(() => {
+    empty = run_command("7 /src/e --rest --for 10ms")
+    expect empty.exit_code == 0 and empty.stdout == ""
+    expect run_command("8 /src --rest") == refusal("no process with the id 8 is running")
+  })
+}
+
+test "nothing is listed if watching fails" with scenarios {
+  with_nine_files(() => {
+    tool = watch_for_rest("a/1 a/2 b/1")
+    io.save("/proc/7/stat", "damaged")
+    expect tool.wait_for_exit(1s) == 1 and tool.stdout() == ""
+  })
+}
+
+test "nothing is listed if watching is interrupted" with scenarios {
+  with_nine_files(() => {
+    tool = watch_for_rest("a/1 a/2 b/1")
+    tool.signal(:int)
+    expect tool.wait_for_exit(1s) == 130 and tool.stdout() == ""
+  })
+}
+
+test "a list that can't be written is a failure" with scenarios {
+  with_nine_files(() => {
+    tool = watch_for_rest("", "--for 1s")
+    tool.close_output()
+    expect tool.wait_for_exit(2s) == 1
+  })
+}
+
+test "reports are redrawn on a terminal while the list goes to a pipe" with scenarios {
+  with_copy(() => {
+    tool = start_command("7 /in --for 1.5s --rest", has_piped_output: true, has_terminal: true)
+    tool.resize(20, 5)
+    expect tool.wait_for_exit(2s) == 0
+    frame = "cp (7) in /in: 4 f…\n{"▒".repeat(18)}…\n0 passed, 0 curren…\n\n"
+    expect tool.terminal_output().replace("\r\n", "\n") == "{frame}\r\u{1b}[4A\u{1b}[J{frame}"
+    expect tool.stdout() == list_of("a/ b/ c/ d/")
+  })
+}
