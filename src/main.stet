@@ -42,6 +42,21 @@ const longest_wait_for_first_report = 1s
 
 // Reports until the process ends, or the time limit is reached. With `--rest`, the list follows.
 fn watch(take watched: Watched, folder: [u8], take progress: Progress, options: Options) {
+  // With `--rest`, nothing but one list is printed, and no report or sample comes after it.
+  claim before io.write_stdout(printed) {
+    not options.rest or (last rest.listing returned list and list == printed)
+  }
+
+  claim if options.rest { io.write_stdout.calls.size <= 1 }
+  claim before Progress.observe(_, _, _) { rest.listing never called }
+  claim before Display.show(_, _) { rest.listing never called }
+  claim never uses Stdout except [io.write_stdout]
+
+  // The list goes by the same statuses as a report's counts.
+  claim before rest.listing(_, statuses) {
+    last Progress.census returned census and census.0 == statuses
+  }
+
   title = "{name_text(watched.name)} ({watched.pid}) in {name_text(folder)}"
   start = Clock.monotonic()
   var display = Display.new(if options.rest { :error } else { :output })
