@@ -33,6 +33,36 @@ The report is redrawn each second until the process ends. In a pipe or a file, e
 last. `--every 30s` sets the interval, and `--for 10s` stops early. The exit code is 2 if an option is
 wrong or the process or the folder can't be watched, 1 if watching or printing fails, and otherwise 0.
 
+## Finishing a copy that died
+With `--rest`, the reports go to standard error. After the last one, when the process has ended or
+`--for` has run out, standard output gets a list of what that report doesn't call passed. Attach while
+the copy is still running, and keep the list outside the source.
+
+    cp -a /backup /restored &    # makes /restored
+    tmp/main $! /backup --rest > /tmp/rest
+
+    # If cp died:
+    tar -C /backup --null -T /tmp/rest -cf - | tar -C /restored -xpf -
+
+**The result may still lack files,** so compare it with the source, as by `diff -r`, before you rely on it:
+- **Files just before the last one seen may have been read but never written.** They're passed, and so
+  aren't listed, though they may have been in a buffer or a pipe when the copy died.
+- **Files newer than the survey may be missed.** They're copied only if they're below a listed folder.
+- The same goes for a name that couldn't be examined, which the report warns of.
+- A folder that has a passed file isn't listed, so tar doesn't restore its owner, mode or times.
+
+Each entry is a path relative to the source, in its exact bytes, followed by a NUL. A folder with no
+passed file at any depth, even one that's empty or couldn't be listed, is one entry, which ends in `/`
+and stands for all that's below it. Each other current, pending or unknown file is an entry, and the
+source itself never is. Entries are sorted by their bytes, with the final `/`.
+
+If watching fails or is interrupted, there's no list. A copy that finished still leaves one, since
+the file that it was last seen in is never passed.
+
+With `--follows-links`, give the first tar `-h`. **A listed folder may hold things that were left out,**
+so give that tar the copy's exclusions too, before `-T`. That includes a folder on the way to a path:
+after `--only mail/cur` the list may have `mail/`, and `--anchored --exclude=mail/cache` keeps that out.
+
 ## Copies that take part of the source
 Say what the copy leaves out, since the tool can't see that for itself. Otherwise the time left is too
 long, and folders that were never copied are called finished. Each option can be repeated.
@@ -157,7 +187,8 @@ covers both a copy that reads them in full and one that skips the holes and the 
 
 With a warm cache, a million files take about 4 s and 170 MB to survey, or twice that if they're all
 in one folder. Following a million links takes about 11 s. Each pattern with a wildcard in its last
-name adds about 30 ms for a million files, and the others cost next to nothing.
+name adds about 30 ms for a million files, and the others cost next to nothing. A list of a million
+entries takes about 1 s.
 
 ## What's checked
 **Proved,** given the samples, each order's ranking of the files, and which files the survey kept and
@@ -184,6 +215,11 @@ found that followed links lead to:
 - If a branch counts as a part, so does each above it. Finding what a branch lacks is only tested.
 - A left-out file is noted for the warning as soon as a sample has one that the first sample didn't,
   and that note never changes. Telling whether a file is left out is only tested.
+- For `--rest`, each current, pending or unknown file is covered by exactly one entry, and no passed
+  file by any, where a folder covers the files that the survey gives it. The entries are sorted. That
+  each is written with the right path, and which folders are entries, is only tested.
+- While it watches with `--rest`, standard output gets nothing but that list, at most once, and no
+  report or sample follows it. That the list does come, and only when it should, is only tested.
 
 A path that's looked up is proved to lead to a file of that name below that folder. That each surveyed
 file is found by its path, and that no left-out one is, is only tested.
@@ -201,6 +237,8 @@ file is found by its path, and that no left-out one is, is only tested.
 - That a file stops being current once the copy has moved on, and which one is shown as the position.
 - The costs and the time range. The range is an estimate, tested on simulated copies of generated
   trees at a steady speed. test/time_left.py checks it loosely against a real `tar`.
+- The bytes of the `--rest` list, which are compared with a plain model that goes by paths. test/rest.py
+  kills a real `tar`, and hands the list to another.
 - The display, including "(part)" and the warnings. Its branch lines are compared with a plain model
   that goes by paths. test/copies.py checks the counts, and the finished, current and pending lines at
   every level, against real runs of `cp`, `tar` and Python's `os.walk`. slow/million.sh does so for the
