@@ -191,38 +191,43 @@ name adds about 30 ms for a million files, and the others cost next to nothing. 
 entries takes about 1 s.
 
 ## What's checked
-**Proved,** given the samples, each order's ranking of the files, and which files the survey kept and
-found that followed links lead to:
-- A file that a followed link leads to is never current or sighted, and is passed exactly when an order
-  remains and every remaining one puts it before a sighted file.
-- Any other kept file is sighted exactly when a sample has it open, it isn't current already, and the first
-  sample didn't have it. Each such file that's open is current, and so are those that were sighted last.
+The proofs start from what the tool has gathered: the survey, the samples of open files, and the
+sequence that each order puts the files in. That these match the real disk and the real copy is only
+tested, and so is how the answers are printed. A file's path is proved never to be taken for a file of
+another name, but that each kept file is recognized by its path, and no left-out one, is only tested.
+
+**Proved:**
+- **No file is passed too soon, if the copy keeps to one of the orders.** That order is never dropped,
+  and only files before the one that the copy is in, or died in, are passed, however many files the
+  samples miss. Three things limit this:
+  - The copy has to match the order exactly. "Alphabetically" is only close to how a shell sorts in
+    en_US, and differs on names such as `$RECYCLE.BIN`, `Éditions`, or `disk_1` beside `disk1`. With
+    `cp -a source/* target`, such a name can get whole folders passed too soon, and so left off the list
+    of `--rest`.
+  - The process mustn't open a file out of turn, unless that file is in the first sample, is left out,
+    or is one that a followed link leads to. The limits above can break this, and so can leaving out
+    `--follows-links`.
+  - A file that the copy skips, or fails to write, is passed all the same.
 - An order is dropped exactly when it puts a newly sighted file before one that was sighted earlier,
   and it never comes back.
 - A file that was never sighted is passed only if every remaining order agrees, and never when none
   remains.
-- If the copy only moves forward through one of the orders, that order is kept all through the run,
-  and only files before the one that the copy is in, or died in, are called passed. It may reach a
-  mounted disk that's sorted by inode at any point. Samples may miss any file. Those of the first sample,
-  those that are left out and those that followed links lead to may be open at any time. This assumes
-  that every other sampled file is one that the copy has been in since the sample before. The limits
-  above, or leaving out `--follows-links`, can make that false. A kept file that the copy skips is
-  called passed all the same.
+- A file that a followed link leads to is never current or sighted. It's passed exactly when an order
+  remains and every remaining one puts it before a sighted file.
+- Any other kept file is current while a sample has it open, and so are those that were sighted last.
+  It's sighted exactly when a sample has it open, it isn't current already, and the first sample didn't
+  have it.
 - Passed, current, pending and unknown files add up to the total of what's kept.
-- A branch is finished exactly when all the files that the survey gives it are passed, and nothing in
-  it was unreadable. Those are its own files and all its subfolders', so each branch within it is
-  finished too, and no path below it leads to a file that isn't passed.
-- If a branch counts as a part, so does each above it. Finding what a branch lacks is only tested.
-- A left-out file is noted for the warning as soon as a sample has one that the first sample didn't,
-  and that note never changes. Telling whether a file is left out is only tested.
-- For `--rest`, each current, pending or unknown file is covered by exactly one entry, and no passed
-  file by any, where a folder covers the files that the survey gives it. The entries are sorted. That
-  each is written with the right path, and which folders are entries, is only tested.
-- While it watches with `--rest`, standard output gets nothing but that list, at most once, and no
-  report or sample follows it. That the list does come, and only when it should, is only tested.
-
-A path that's looked up is proved to lead to a file of that name below that folder. That each surveyed
-file is found by its path, and that no left-out one is, is only tested.
+- A branch is finished exactly when every surveyed file in it, at any depth, is passed, and nothing in
+  it was unreadable.
+- If a branch is a "(part)", so is each above it. Finding what a branch lacks is only tested.
+- The first left-out file that a sample has open is noted for the warning, unless the first sample had
+  it too, and the note never changes. Telling whether a file is left out is only tested.
+- The entries that are worked out for `--rest` are sorted, and cover each current, pending or unknown
+  file exactly once, and no passed file. That they're all printed, with the right paths, and which
+  folders are entries, is only tested. A folder's entry may also take in things that were left out.
+- While it watches with `--rest`, standard output gets nothing but the list, at most once, and no
+  report follows it. That the list does come, and only when it should, is only tested.
 
 **Only tested:**
 - That the survey holds what's on the disk, including which folders are mounts and what's unreadable.
@@ -230,8 +235,9 @@ file is found by its path, and that no left-out one is, is only tested.
   are compared with plain models, and test/part.py watches a real `tar`.
 - Following links, and finding the files that they lead to. Generated sources are compared with a plain
   model, and test/links.py watches a real `tar -h`.
-- The rankings, which are compared with plain models, and which files they leave uncompared.
-  test/find.py watches a real `find`, if the disk is ext4.
+- The sequence that each order puts the files in, and which files it leaves uncompared. These are
+  compared with plain models, and test/find.py watches a real `find`, if the disk is ext4. The
+  alphabetical order is compared with en_US on just one list of 16 names.
 - Reading /proc, which includes leaving out a shell's script and files that are being written.
   test/restore_scripts.py runs real scripts that keep themselves, a list of names or a log in the source.
 - That a file stops being current once the copy has moved on, and which one is shown as the position.
