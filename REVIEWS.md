@@ -1,5 +1,87 @@
 # Reviews
 
+## 2027-01-09, at 8f34127
+This looked where the review below didn't, and found two more bugs. That review's bug is still open. All
+was seen with the built program, as root, with coreutils 9.1 and GNU tar 1.34, on ext4 unless it says tmpfs.
+
+### Bug 1: one file that's replaced during `cp -a` gets thousands of others passed too soon
+`--rest` then leaves them out, though they're old and unchanged. There's no warning.
+
+**Input.** The file is saved as editors and mail servers save, by a rename, after cp has begun and before
+the tool attaches. The stop stands in for a slow copy.
+
+    mkdir -p src/mail; cd src/mail
+    head -c 200M /dev/zero | split -b 20k -a 5 -d - a; head -c 1G /dev/zero > index
+    head -c 400M /dev/zero | split -b 20k -a 5 -d - z; cd ../..
+    cp -a src dst & copy=$!
+    until [ -e dst/mail/a00100 ]; do :; done; kill -STOP $copy
+    cp src/mail/index src/mail/new; mv src/mail/new src/mail/index
+    tmp/main $copy src --rest > rest & tool=$!
+    sleep 1; kill -CONT $copy
+    until [ -s dst/mail/index ]; do :; done; sleep 0.1; kill -9 $copy; wait $tool
+    tar -C src --null -T rest -cf - | tar -C dst -xpf -; diff -rq src dst | wc -l
+
+**The right answer.** cp dies in mail/index, and no file that it hasn't reached is passed, so diff finds
+nothing. That's rule 3, since this is a plain `cp -a`, by inode. README.md warns only that files newer
+than the survey may be missed, and none here is.
+
+**What it did.** Between 10,092 and 20,345 of the 30,721 files were missing, in 8 runs of 11. In three of
+those the last report had `30,720 passed, 1 current, 0 pending, 0 unknown`, and the list had one entry.
+It depends on which inodes the disk hands out. Nothing was lost in 3 runs without the replacement, or in
+3 with it on tmpfs.
+
+**Two more forms.**
+- The file is replaced after the survey and before cp starts, and takes the inode of one that was removed
+  earlier. With cp killed in it, 13,309 to 16,673 other files were lost (3 runs of 3).
+- cp needn't die in the file. In a folder of x00000 to x30719, run `sed -i '' x05000 x25000` during the
+  stop, and kill cp at x15000. x25000 is neither copied nor listed (5 runs of 5).
+
+### Bug 2: a file that `cp -a` is writing gives the warning of a left-out file
+**Input.** The target is below the source, and the options leave it out.
+
+    mkdir -p data/old; (cd data/old; head -c 10M /dev/zero | split -b 200 -a 5 -d); mkfifo go
+    sh -c 'read x < go; exec cp -a data/old data/new' &
+    tmp/main $! data --only old & sleep 1; echo > go; wait
+
+**The right answer.** There's no warning. The options match the copy, cp opens the files of new/ only to
+write them, and README.md says that "files that are being written give no warning".
+
+**What it did.** It warned `the copy opened new/x06784, which is left out`, or of another such file, in
+12 runs of 12, and in none of 4 with `cp -r`. So did `tar | tar` into data/new with `--exclude /new`
+(3 of 3). README.md tells the user that the options are then probably wrong.
+
+### For the owner to decide
+1. **A killed `tar | tar` leaves links as empty files, anywhere in the tree, and they aren't listed.** tar
+   puts off each link that's absolute or has `..` until it ends. After KILL, TERM or HUP and README.md's
+   command, 15 of 30 links were empty files of mode 000, from the first folder on. README.md warns only of
+   files just before the last one seen.
+2. **"Newer than the survey" is too narrow a warning.** A file that was added or changed behind the copy,
+   before the tool attached, was passed and not listed (3 runs of 3). What counts is the copy's start.
+3. **One worker that dies loses its whole batch.** README.md names several workers as a limit. With
+   `xargs -P2 -n4000 cp` and one cp killed, 4,000 files were cut short or missing after the list was used,
+   with no warning (3 runs of 3).
+4. **"Give that tar the copy's exclusions too" can exclude nothing.** The copy's `--exclude=./d/f` or
+   `--exclude=src/d/f` doesn't match the list's `d/`, so tar takes the file that was left out.
+5. **`cp -a` on hard-linked snapshots looks stuck,** since cp opens only a file's first name. With 30
+   snapshots, the counts stayed at 3% or less to the end, with "no movement seen". The time left rose to
+   "up to 60 min" with 2 s to go. README.md says that the counts stand still only for followed links.
+6. **Folders take no time in the range.** With 100,000 files and then 200,000 empty folders, it said "up to
+   1 s" from 5 s before the end, with no warning.
+
+### Tried, with nothing wrong
+- 54 runs that were killed partway, from ext4 to tmpfs and back: `mv`, `cp -a`, `tar -g`,
+  `tar --sort=inode`, `find -depth`, `find | sort`, Node's two `cp`s and a Python thread pool. After each,
+  the list and tar made the copy whole, though 7 had passed nothing yet. Six more, of `tar -z`, were
+  short, as in point 5 of the review below.
+- Folders that can't be listed or entered, and a process that hides its files, with capabilities dropped.
+  A path of `--only` on a disk that was already mounted.
+- Links that are opened without being followed, as tar opens them in the target, 20,000 files left open,
+  and the tool watching itself.
+- A source, a path and a pattern that aren't UTF-8, a pipe as the source, a huge PID and interval, and
+  wide characters on a narrow terminal.
+
+Not tried: another user's process, and a mounted disk that an order sorts by inode.
+
 ## 2027-01-09, at 58eeeb4
 One bug was found, in two forms. All of this was seen with the built program, as root on ext4, with
 coreutils 9.1, GNU tar 1.34 and glibc 2.36.
