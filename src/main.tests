@@ -3,7 +3,7 @@ import file_details
 import io
 import system
 import server/scenarios { CommandResult, main_host, run_command, start_command, wait, write_file }
-import ./fake_proc { open_in, start_process }
+import ./fake_proc { open_in, set_age, start_process }
 
 // Process 7 is running, and the source is /in.
 fn with_copy(scene: fn()) {
@@ -475,5 +475,50 @@ test "reports are redrawn on a terminal while the list goes to a pipe" with scen
     frame = "cp (7) in /in: 4 f…\n{"▒".repeat(18)}…\n0 passed, 0 curren…\n\n"
     expect tool.terminal_output().replace("\r\n", "\n") == "{frame}\r\u{1b}[4A\u{1b}[J{frame}"
     expect tool.stdout() == list_of("a/ b/ c/ d/")
+  })
+}
+
+fn in_source(path: Str) -> Path { system.any_path("/src/{path}") }
+
+// Process 7 began a second ago, and a second after these files were made in /src.
+fn with_old_files(paths: Str, scene: fn()) {
+  with_copy(() => {
+    for path in paths.words() { write_file("/src/{path}", "1") }
+    wait(2s)
+    set_age(1)
+    scene()
+  })
+}
+
+// As `cp -p` and `mv` do, so the file keeps its date.
+fn replace_file(path: Str) {
+  file_details.copy_with_times(in_source(path), in_source("{path}~"))
+  io.rename(in_source("{path}~"), in_source(path))
+}
+
+test "a file that was replaced before the survey is no sighting, and is never passed"
+    with scenarios {
+  with_old_files("a/1 a/2 b/1 b/2 c/1 c/2", () => {
+    for path in ["a/1", "c/2"] { replace_file(path) }
+    file_details.make_hard_link("/src/b/1", "/elsewhere")
+    tool = watch_for_rest("a/2 c/2 b/1 b/2")
+    expect list_after_death(tool) == list_of("a/1 b/2 c/")
+    report = last_report(tool.stderr())
+    expect report.contains(" after 3 sightings\n") and report.contains("\n2 passed, 1 current, ")
+    expect not report.contains("✓")
+    expect report.contains("\nWarning    2 files are newer than the process, and won't be passed\n")
+  })
+}
+
+test "a file that's replaced after the survey is found to be new when it's opened" with scenarios {
+  with_old_files("a/1 a/2 b/1 b/2 c/1 c/2", () => {
+    tool = watch_for_rest("")
+    replace_file("c/2")
+    copy_each(["/src/a/1", "/src/a/2", "/src/c/2"])
+    expect list_after_death(tool) == list_of("a/2 b/ c/")
+    report = last_report(tool.stderr())
+    expect report.contains(" after 2 sightings\n") and report.contains("\n1 passed, 2 current, ")
+    expect report.contains("\nLast seen  c/2 (1 B) and 1 more\n")
+    expect report.contains("\nWarning    1 file is newer than the process, and won't be passed\n")
   })
 }
