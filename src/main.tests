@@ -4,6 +4,8 @@ import io
 import system
 import server/scenarios { CommandResult, main_host, run_command, start_command, wait, write_file }
 import ./fake_proc { open_in, set_age, start_process }
+import ./orders
+import ./trees { SmallPath, path_text }
 
 // Process 7 is running, and the source is /in.
 fn with_copy(scene: fn()) {
@@ -520,5 +522,66 @@ test "a file that's replaced after the survey is found to be new when it's opene
     expect report.contains(" after 2 sightings\n") and report.contains("\n1 passed, 2 current, ")
     expect report.contains("\nLast seen  c/2 (1 B) and 1 more\n")
     expect report.contains("\nWarning    1 file is newer than the process, and won't be passed\n")
+  })
+}
+
+type Folders = List<SmallPath> where 1 <= it.size <= 6
+
+// Has a file in each folder, and one at the top.
+fn files_in(folders: [SmallPath]) -> List<Text> {
+  List.filled_by(folders.size, at => folders[at].map(name => name.text).join("/") + "/{at}") + ["z"]
+}
+
+// The files of /src, in one of the known orders.
+fn visits_in(order: u8) -> List<Text> {
+  tree = source.survey_folder("/src")
+  ranks = orders.rank_known_orders(tree)[Int(order) % 25].ranks
+  List
+    .filled_by(ranks.size, file => file)
+    .sorted_by(file => ranks[file])
+    .map(file => path_text(tree, file))
+}
+
+fn times_listed(list: Str, path: Str) -> Int {
+  list.split(0)
+    .list()
+    .count(entry => entry == path or (entry.ends_with("/") and path.starts_with(entry)))
+}
+
+test "no file is passed too soon, whichever is replaced and whenever the copy comes to that" (
+  folders: Folders,
+  order: u8,
+  choice: u8,
+  turn: u8,
+  is_before_survey: Bool,
+  is_missed: [Bool; 7],
+  unreached: u8,
+) with scenarios {
+  with_old_files(files_in(folders).join(" "), () => {
+    var visits = visits_in(order)
+    replaced = visits.remove(Int(choice) % visits.size)
+    visits.insert(Int(turn) % (visits.size + 1), replaced)
+    died_at = visits.size - 1 - Int(unreached) % visits.size
+
+    if is_before_survey { replace_file(replaced) }
+    tool = watch_for_rest("")
+    if not is_before_survey { replace_file(replaced) }
+    var seen = List<Text>()
+    for at, path in visits[..=died_at] {
+      if is_missed[at] { continue }
+      open_in(7, 3, in_source(path))
+      wait(30ms)
+      seen.push(path)
+    }
+
+    list = list_after_death(tool)
+    for path in visits[died_at..] { expect path == replaced or times_listed(list, path) == 1 }
+    if is_before_survey or seen.has(replaced) { expect times_listed(list, replaced) == 1 }
+
+    // A tool that passed nothing would meet those rules.
+    seen.retain(path => path != replaced)
+    _ = seen.pop()
+    for path in seen { expect times_listed(list, path) == 0 }
+    expect not last_report(tool.stderr()).contains("none fits")
   })
 }
