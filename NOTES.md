@@ -12,7 +12,7 @@
    when no order remains.
 3. If the copy follows one of the known orders, and I've said rightly what it takes and whether it
    follows links, I'm never told that it has passed a file that it hasn't reached, is still in or died
-   in.
+   in. README.md says which changes to the source can break this.
 4. Passed, current, pending and unknown files add up to the total of what's kept, with
    `--follows-links` or without.
 5. A branch is called finished only when every kept file in it is passed.
@@ -26,6 +26,8 @@
 11. In the list of `--rest`, each current, pending or unknown file is covered by exactly one entry, and
     no passed file by any.
 12. With `--rest`, standard output has the list and nothing else.
+13. A new file is never a sighting, and never passed. So replacing one file never gets another passed
+    before the copy has reached it.
 
 ## Other rules
 - In a pattern or a PATH, several slashes count as one. In a PATH, a name that's `.` is ignored. The
@@ -51,8 +53,12 @@
   one that needs a path of over 4 kB to reach its target.
 - For the time range, a file's holes are the bytes that take no room on the disk, which includes what
   compression saves. While the copy is in a file, its holes are taken to come last.
-- The survey enters other disks that are mounted below the source, and is taken once. Newer files are
-  ignored.
+- The survey enters other disks that are mounted below the source, and is taken once. Names that it
+  lacks are ignored, and aren't counted in the warning of new files.
+- A change is whatever moves a file's or folder's ctime, such as `chmod` or a further hard link. A
+  followed link goes by its own ctime and folder. A file that's found new stays so, and if it was
+  sighted before then, that sighting stands.
+- A new file that was opened after the last sighting is shown as the position while it's current.
 - Under an order by inode, or in a batch that `find` sorts, a disk with no sighting stays unknown, and
   the time range covers both that it's done and that it's ahead. The files after a disk's last sighting
   stay unknown too, and once two disks have had sightings, no file is pending.
@@ -64,8 +70,8 @@
   through another mount of the same disk. Files that are open for writing are ignored, and so is one
   that has changed since the tool attached and is closed too soon to tell.
 - A file that's open in the first sample is current, but is never a sighting, since it may be a script
-  or a list of names. If it's read further, the time left is worked out from it until the first
-  sighting, and the costs are then learned afresh.
+  or a list of names. If it's read further and isn't new, the time left is worked out from it until the
+  first sighting, and the costs are then learned afresh.
 - A script that sh, ash, bash, dash, ksh, mksh or zsh has been seen running is never current or
   sighted, even when the copy reaches it. It can be missed for some microseconds while the shell starts,
   and is then taken for any other file.

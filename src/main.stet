@@ -105,11 +105,9 @@ fn main() -> u8 {
     // The process comes first, so that a wrong id doesn't have to wait for the survey.
     attached = process.attach(options.pid)
     real_path = system.raw_name_bytes(io.real_path(options.source.path()))
-    (
-      attached,
-      real_path,
-      source.survey_folder(options.source.path(), options.follows_links, selection),
-    )
+    surveyed =
+      source.survey_folder(options.source.path(), options.follows_links, selection, attached.began)
+    (attached, real_path, surveyed)
   } catch e {
     return io.report(2, "copywatch: {e}")
   }

@@ -585,3 +585,42 @@ test "no file is passed too soon, whichever is replaced and whenever the copy co
     expect not last_report(tool.stderr()).contains("none fits")
   })
 }
+
+test "a file is new only if it and its own folder have both changed" with scenarios {
+  with_old_files("a/s/1 a/s/2 z", () => {
+    (changed, is_new) =
+      each(("a/s/1", false), ("a/s", false), ("a/s/1 a .", false), ("a/s/1 a/s", true))
+
+    early_tool = watch_for_rest("")
+    for path in changed.words() { file_details.chmod(in_source(path), 0x1c0) }
+    expect run_command("7 /src --for 10ms").stdout.contains("1 file is newer") == is_new
+
+    copy_each(["/src/a/s/1", "/src/a/s/2"])
+    expect times_listed(list_after_death(early_tool), "a/s/1") == Int(is_new)
+    expect last_report(early_tool.stderr()).contains("1 file is newer") == is_new
+  })
+}
+
+test "a change counts from the moment that the process began" with scenarios {
+  with_old_files("a/1 z", () => {
+    for path in ["a/1", "z"] { replace_file(path) }
+    (pause, is_new) = each((2950ms, true), (3050ms, false))
+    wait(pause)
+    set_age(3)
+    expect run_command("7 /src --for 10ms").stdout.contains("2 files are newer") == is_new
+  })
+}
+
+test "a link's target that's found new is still never current" with scenarios {
+  with_old_files("a/1 b/1 b/2", () => {
+    io.make_folders("/src/z")
+    file_details.make_symlink("/src/a/1", "/src/z/link")
+    wait(2s)
+    tool = watch_for_rest("", "--follows-links")
+    replace_file("a/1")
+    copy_each(["/src/a/1", "/src/b/1", "/src/b/2"])
+    expect list_after_death(tool) == list_of("a/ b/2 z/")
+    expect not tool.stderr().contains("Now        a/1")
+      and tool.stderr().contains("1 file is newer")
+  })
+}

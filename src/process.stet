@@ -1,7 +1,9 @@
 // Samples, through /proc, which files a process and its descendants have open. The process is never
 // stopped or traced, so it may open, close and exit between any two of these reads.
+import file_details
 import io
 import system { FileTime }
+import unix { Metadata }
 
 pub type Pid = Int where it >= 1
 
@@ -11,12 +13,14 @@ pub data Watched {
   pid: Pid,
   name: Text,
   started: Int,
+  began: FileTime,  // whatever has changed since the process began has at least this time of change
   attached_at: FileTime,
   scripts: Set<List<u8>> = Set(),
 }
 
-// `path` is below the source folder, and `offset` is how far the file has been read.
-pub data OpenFile { path: List<u8>, offset: Int }
+// `path` is below the source folder, and `offset` is how far the file has been read. It's new if it
+// and its folder have both changed since the process began.
+pub data OpenFile { path: List<u8>, offset: Int, is_new: Bool = false }
 
 // `is_partial` means that one of the processes wouldn't show its files to this user.
 pub data Sample { files: List<OpenFile> = [], is_partial: Bool = false }
@@ -38,6 +42,7 @@ pub fn attach(pid: Pid) -> Watched {
     pid,
     name: stat.name,
     started: stat.started,
+    began: time_of_start(stat.started),
     attached_at: FileTime.of(Clock.now()),
   }
 
@@ -48,6 +53,17 @@ pub fn attach(pid: Pid) -> Watched {
   }
 
   watched
+}
+
+const tick = 10ms
+
+// `started` is in ticks since the machine's start. It, the uptime and a file's time may each be
+// rounded down by a tick, so this allows for that by being up to three ticks early.
+fn time_of_start(started: Int) -> FileTime {
+  now = Clock.now()
+  seconds = io.read("/proc/uptime").cut(' ').0  // It has two decimals, so the last is a tick.
+  uptime = seconds.replace(".", "").to_int() else fail io.error("/proc/uptime", :invalid)
+  FileTime.of(now - tick * (uptime - started + 2))
 }
 
 // Returns the files below `folder`, which is a real path, or none if the process has ended. A
@@ -75,11 +91,22 @@ fn Watched.open_files(edit self, pid: Pid, prefix: [u8]) -> List<OpenFile> {
   thread = running_thread(pid) else return []
   io.list_names("/proc/{thread}/fd")
     .filter_map(descriptor => @open_file(thread, descriptor, prefix))
-    .filter(open => stat_at(concat([prefix, open.path]))?.kind != system.FileKind.folder)
+    .filter_map(open => @examined(open, prefix))
 }
 
-fn stat_at(real_path: [u8]) -> io.Stat? {
-  io.stat(system.any_path(system.decode_file_name(real_path))) catch _ { none }
+// Returns none for a folder, and for a file that has just gone and so can't be judged.
+fn Watched.examined(self, open: OpenFile, prefix: [u8]) -> OpenFile? {
+  real_path = concat([prefix, open.path])
+  file = try metadata_at(real_path)
+  if file.kind == :folder { return none }
+  is_new = file.changed >= @began
+    and (try metadata_at(concat([real_path.cut_last('/').0, "/"]))).changed >= @began
+  OpenFile { ..open, is_new }
+}
+
+fn metadata_at(real_path: [u8]) -> Metadata? {
+  path = system.any_path(system.decode_file_name(real_path))
+  file_details.metadata(path, follow: true) catch _ { none }
 }
 
 // The descriptor may be closed, or stand for another file, by the time of each read. So its details
@@ -105,7 +132,11 @@ fn Watched.open_file(edit self, pid: Pid, descriptor: Str, prefix: [u8]) -> Open
 
   // A tiny file is often closed before its details can be read, but it was open all the same. So is
   // a log that's opened for each line, which only its time of change tells apart.
-  if (try stat_at(target)).modified >= @attached_at { none } else { OpenFile { path, offset: 0 } }
+  if (try metadata_at(target)).modified >= @attached_at {
+    none
+  } else {
+    OpenFile { path, offset: 0 }
+  }
 }
 
 data Details { flags: Int, offset: Int, inode: Int? }

@@ -16,6 +16,7 @@ pub type Progress {
   forecast: Forecast = Forecast.new(),
 }
   claim @tracker.inference.seen.size == @tree.files.size
+  claim every file, is_new in @tree.is_new { not is_new or @tracker.is_new[file] }
   claim every file, is_unsightable in @tree.is_unsightable {
     if is_unsightable {
       not @tracker.inference.seen[file] and not tracker.has_file(@tracker.current, file)
@@ -32,6 +33,12 @@ pub fn Progress.observe(edit self, sample: Sample, now: MonotonicTime) {
   claim if @tree.selection is some(part) and old @strays.first is none {
     (@strays.first is not none)
       == any open in sample.files { (old @strays).is_stray(part, open.path) }
+  }
+
+  // No file that the survey or a sample has found new is overlooked.
+  claim every file in 0..@tree.files.size {
+    @tracker.is_new[file]
+      == ((old @tracker.is_new)[file] or tracker.shows_new(@tree, sample.files, file))
   }
 
   (before, guess) = (@tracker.current, @tracker.guess)
@@ -66,10 +73,17 @@ pub fn Progress.census(self) -> (List<Status>, Tally) {
     status != :passed or @tracker.inference.seen[file] or @tracker.inference.all_put_behind(file)
   }
 
+  // A new file is never passed or pending.
+  claim every file, status in result.0 {
+    if @tracker.is_new[file] { status is :current | :unknown }
+  }
+
   // What a followed link leads to is never current, and only the orders can pass it.
   claim every file, status in result.0 {
     if @tree.is_unsightable[file] {
-      status != :current and (status == :passed) == @tracker.inference.all_put_behind(file)
+      status != :current
+        and (status == :passed)
+          == (@tracker.inference.all_put_behind(file) and not @tracker.is_new[file])
     }
   }
 

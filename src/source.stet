@@ -1,7 +1,7 @@
 // Surveys the source folder on the disk. It lists folders and never opens a file.
 import file_details
 import io
-import system
+import system { FileTime }
 import unix { FileInfo, Metadata }
 import ./links { Trail, identity_of }
 import ./selection { PathError, PathFault, Selection }
@@ -10,11 +10,12 @@ import ./survey { Contents, Entry, Survey }
 const time_between_notes = 5s
 
 // A file or subfolder that can't be read is logged, and marked in the survey. A long survey logs
-// how far it has got.
+// how far it has got. `began` is when the process did, and without it no file is new.
 pub fn survey_folder(
   path: Path,
   follows_links: Bool = false,
   selection: Selection? = none,
+  began: FileTime? = none,
 ) -> Survey {
   top = io.Folder.open_to_read(path)
   if selection is some(part) {
@@ -23,7 +24,12 @@ pub fn survey_folder(
     }
   }
 
-  var surveyor = Surveyor { trail: if follows_links { Trail.new(path) } else { none }, selection }
+  var surveyor = Surveyor {
+    trail: if follows_links { Trail.new(path) } else { none },
+    selection,
+    began,
+  }
+
   top_entries = surveyor.entries_of(top, "")
   var names = top_entries.size, noted_at = Clock.monotonic()
   var tree = Survey.new(below => {
@@ -70,7 +76,11 @@ fn fault_of(top: io.Folder, path: Str) -> PathFault? {
 
 fn log_unreadable(reason: io.Error) { Log.line("copywatch: left out of the survey: {reason}") }
 
-type Surveyor { trail: Trail?, selection: Selection? }
+type Surveyor { trail: Trail?, selection: Selection?, began: FileTime? }
+
+fn Surveyor.has_changed(self, details: Metadata) -> Bool {
+  @began is some(time) and details.changed >= time
+}
 
 // `io.list` sorts its names, which would lose the order that many copies follow. `prefix` is how
 // the names' paths below the source begin.
@@ -81,12 +91,19 @@ fn Surveyor.entries_of(edit self, folder: io.Folder, prefix: Str) -> List<Entry>
   }
 
   disk = file_details.metadata_of(folder).device
-  entries = listing.filter_map(listed => {
+  var entries = listing.filter_map(listed => {
     @selected_entry(folder, disk, listed, prefix) catch e {
       log_unreadable(e)
       Entry { name: listed.name, inode: 0, kind: :unreadable }
     }
   })
+
+  // The folder comes last, since a file may be replaced while the others are examined.
+  if not @has_changed(file_details.metadata_of(folder)) {
+    for edit entry in entries {
+      if edit entry.kind is :file(contents) { contents.is_new = false }
+    }
+  }
 
   @note_links(entries, prefix)
   entries
@@ -99,13 +116,13 @@ fn Surveyor.selected_entry(
   listed: unix.Entry,
   prefix: Str,
 ) -> Entry? {
-  part = @selection else return entry_in(folder, disk, listed, @trail, 0)
+  part = @selection else return @entry_in(folder, disk, listed, 0)
   path = "{prefix}{listed.text()}"
   start_depth = part.start_depth(path)
 
   // A left-out name may be a disk that doesn't answer, so it's examined only to learn its kind.
   examined = if listed.kind is :link | :unknown {
-    entry_in(folder, disk, listed, @trail, start_depth) catch _ { none }
+    @entry_in(folder, disk, listed, start_depth) catch _ { none }
   } else {
     none
   }
@@ -115,7 +132,7 @@ fn Surveyor.selected_entry(
     return Entry { name: listed.name, inode: 0, kind: :left_out(is_folder) }
   }
 
-  examined else entry_in(folder, disk, listed, @trail, start_depth)
+  examined else @entry_in(folder, disk, listed, start_depth)
 }
 
 // Tells the selection which of the source's files the copy takes by way of these entries.
@@ -131,16 +148,17 @@ fn Surveyor.note_links(edit self, entries: [Entry], prefix: Str) {
   }
 }
 
-// Returns none for a name that has been removed since the listing.
-fn entry_in(
+// Returns none for a name that has been removed since the listing. A file that has changed is
+// called new, until its folder has been looked at.
+fn Surveyor.entry_in(
+  self,
   folder: io.Folder,
   disk: Int,
   listed: unix.Entry,
-  trail: Trail?,
   start_depth: Size,
 ) -> Entry? {
   own = try file_details.metadata_in(folder, listed.text())
-  target = if own.kind == :link and trail is some(walked) {
+  target = if own.kind == :link and @trail is some(walked) {
     walked.target_of(listed.text(), start_depth)
   } else {
     none
@@ -150,8 +168,7 @@ fn entry_in(
   details = target else own
   kind: survey.Kind = match details.kind {
     :folder => if own.device == disk or target is not none { :folder } else { :mount }
-    :file => :file(contents_of(details))
-    else => :file(Contents { size: 0 })
+    else => :file(Contents { ..contents_of(details), is_new: @has_changed(own) })
   }
 
   Entry {
@@ -166,6 +183,7 @@ fn entry_in(
 const block_bytes = 512
 
 fn contents_of(details: Metadata) -> Contents {
+  if details.kind != :file { return Contents { size: 0 } }
   has_holes = details.blocks < details.size.ceil_div(block_bytes)
   Contents {
     size: details.size,

@@ -11,6 +11,8 @@ pub data Reading { file: FileId, offset: Int }
 
 pub type Tracker {
   pub readonly inference: Inference,
+  // By file, whether the survey or any sample has found it new. Its turn can't be known.
+  pub readonly is_new: List<Bool>,
   // The files of the latest sample that had any, after those of `newest` that it lacked.
   pub readonly current: List<Reading> = [],
   pub readonly sightings: Int = 0,
@@ -20,8 +22,10 @@ pub type Tracker {
   // The files that were sighted last, or until then those of the first sample. A copy that dies in
   // the middle of a file closes it too, so they stay current until another is sighted.
   newest: List<FileId> = [],
+  detour: FileId? = none,            // the last new file to be opened since then
   found_open: List<FileId>? = none,  // what the first sample found, or none before that sample
 }
+  claim @is_new.size == @inference.seen.size
   claim every reading in @current { reading.file < @inference.seen.size }
   claim every file in @newest { has_file(@current, file) }
   claim if @found_open is none { @current.is_empty() }
@@ -37,20 +41,28 @@ spec fn shows(tree: Survey, sampled: [OpenFile], file: Int) -> Bool {
   }
 }
 
+pub spec fn shows_new(tree: Survey, sampled: [OpenFile], file: Int) -> Bool {
+  any open in sampled {
+    open.is_new and tree.find(open.path) is some(found) and found == file
+  }
+}
+
 spec fn Tracker.was_found_open(self, file: FileId) -> Bool {
   @found_open is some(files) and files.has(file)
 }
 
-// The sample has this file newly open, and the first sample didn't have it.
+// The sample has this file newly open, the first sample didn't have it, and it isn't new.
 spec fn Tracker.sights(self, tree: Survey, sampled: [OpenFile], file: FileId) -> Bool {
   shows(tree, sampled, file)
     and @found_open is not none
     and not @was_found_open(file)
     and not has_file(@current, file)
+    and not (@is_new[file] or shows_new(tree, sampled, file))
 }
 
 pub fn Tracker.new(tree: Survey) -> Tracker {
-  Tracker { inference: Inference.new(orders.rank_known_orders(tree), tree.files.size) }
+  inference = Inference.new(orders.rank_known_orders(tree), tree.files.size)
+  Tracker { inference, is_new: tree.is_new }
 }
 
 pub fn Tracker.observe(edit self, tree: Survey, sampled: [OpenFile]) {
@@ -61,6 +73,11 @@ pub fn Tracker.observe(edit self, tree: Survey, sampled: [OpenFile]) {
   spec before = old self
   claim every file in 0..file_count {
     @inference.seen[file] == (before.inference.seen[file] or before.sights(tree, sampled, file))
+  }
+
+  // A file that's found to be new stays so.
+  claim every file in 0..file_count {
+    @is_new[file] == (before.is_new[file] or shows_new(tree, sampled, file))
   }
 
   // Exactly the orders that a sighting contradicts are dropped.
@@ -100,6 +117,7 @@ pub fn Tracker.observe(edit self, tree: Survey, sampled: [OpenFile]) {
       }
   }
 
+  @note_new(tree, sampled)
   open = readings(tree, sampled)
   files = open.map(reading => reading.file)
   found_open = @found_open else {
@@ -111,14 +129,19 @@ pub fn Tracker.observe(edit self, tree: Survey, sampled: [OpenFile]) {
 
   // A file that was already open may have been so for hours, as a script or a list of names is.
   // Those are read further and closed just as the copy's own file is, so it's never a sighting.
-  sighted = files.filter(file => not found_open.has(file) and offset_in(@current, file) is none)
+  opened = files.filter(file => not found_open.has(file) and offset_in(@current, file) is none)
+  sighted = opened.filter(file => not @is_new[file])
   if not sighted.is_empty() {
     @inference.sight(sighted)
     @sightings += sighted.size
-    (@newest, @guess) = (sighted, none)
-  } else if @sightings == 0 and @guess is none {
-    @guess =
-      open.first_where(reading => reading.offset > (offset_in(@current, reading.file) else 0))?.file
+    (@newest, @guess, @detour) = (sighted, none, none)
+  } else {
+    @detour = opened.last() else @detour
+    if @sightings == 0 and @guess is none {
+      @guess = open.first_where(reading => {
+        not @is_new[reading.file] and reading.offset > (offset_in(@current, reading.file) else 0)
+      })?.file
+    }
   }
 
   closed = @current.filter(reading => @newest.has(reading.file) and not files.has(reading.file))
@@ -127,6 +150,12 @@ pub fn Tracker.observe(edit self, tree: Survey, sampled: [OpenFile]) {
   @current = closed + open.map(reading => {
     Reading { ..reading, offset: max(reading.offset, offset_in(@current, reading.file) else 0) }
   })
+}
+
+fn Tracker.note_new(edit self, tree: Survey, sampled: [OpenFile]) {
+  for open in sampled {
+    if open.is_new and tree.find(open.path) is some(file) { @is_new[file] = true }
+  }
 }
 
 fn offset_in(open: [Reading], file: FileId) -> Int? {
@@ -162,11 +191,17 @@ fn readings(tree: Survey, sampled: [OpenFile]) -> List<Reading> {
 // The current file that best shows where the copy is. Of the newest, one that's still open is last.
 pub fn Tracker.position(self) -> Reading? {
   guessed = @current.first_where(reading => @guess == reading.file)
-  guessed else @current.last_where(reading => @newest.has(reading.file))
+  detour = @current.first_where(reading => @detour == reading.file)
+  guessed else detour else @current.last_where(reading => @newest.has(reading.file))
 }
 
 pub fn Tracker.statuses(self) -> List<Status> {
   claim result.size == @inference.seen.size
 
-  @inference.statuses(@current.map(reading => reading.file))
+  var statuses = @inference.statuses(@current.map(reading => reading.file))
+  for file, is_new in @is_new {
+    if is_new and statuses[file] != :current { statuses[file] = :unknown }
+  }
+
+  statuses
 }

@@ -1,13 +1,14 @@
 import ./trees { Name, SmallPath, generated_tree, tree_of }
 
-// Semicolons part the samples, and a@5 is the file a at offset 5.
+// Semicolons part the samples, a@5 is the file a at offset 5, and A is that file found to be new.
 fn tracked(samples: Str) -> Tracker {
   tree = tree_of("a b c d e")
   var tracker = Tracker.new(tree)
   for sample in samples.split(';') {
     tracker.observe(tree, sample.words().map(word => {
       (path, offset) = word.cut('@')
-      OpenFile { path: copy path.bytes, offset: offset?.to_int() else 0 }
+      name = path.lower_ascii()
+      OpenFile { path: copy name.bytes, offset: offset?.to_int() else 0, is_new: name != path }
     }))
   }
 
@@ -56,13 +57,20 @@ test marks {
 
   // Either of the two may be the one that's held.
   "e a;e c"             => "??>?>"
+
+  // A new file is current as any other is, and otherwise unknown, even if it was sighted before.
+  ";a;E"                => ">???>"
+  ";a;E;c"              => "##>.?"
+  ";a;E;b;e;c"          => "##>.?"
+  ";a;A;c"              => "?#>.."
+  "E;a;c"               => "##>.?"
 }
 
 test "a file that was already open and is read further is only a guess at the position" {
   expect tracked("c@5;c@5").sightings == 0 and tracked("c@5;c@5").guess is none
   read_further = tracked("c@5 e;c@6 e;c@7 e")
   expect read_further.sightings == 0 and read_further.position() == Reading { file: 2, offset: 7 }
-  expect tracked("c@5;c@6;d").guess is none
+  expect tracked("c@5;c@6;d").guess is none and tracked("C@5;C@6").guess is none
 }
 
 test "a file is sighted once, however many samples have it" {
@@ -80,6 +88,8 @@ test position_after {
   ";"           => none
   "e;a e"       => Reading { file: 0, offset: 0 }
   "e;e a@5;e@9" => Reading { file: 0, offset: 5 }
+  ";a;E@5"      => Reading { file: 4, offset: 5 }
+  ";a;E;b E"    => Reading { file: 1, offset: 0 }
   ";a b;a@5"    => Reading { file: 0, offset: 5 }
 }
 

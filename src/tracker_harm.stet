@@ -4,14 +4,17 @@ part of tracker
 import ./progress { Progress }
 
 // `turns[file]` is the number of files that the copy really visits before that one. It may reach
-// each of the order's zones at any point.
-pub data Route { ranking: Ranking, turns: List<Int> }
+// each of the order's zones at any point, and so it may each file that has been `replaced`.
+pub data Route { ranking: Ranking, turns: List<Int>, replaced: List<Int> }
 
 spec fn Route.keeps_to_its_order(self) -> Bool {
   @turns.size == @ranking.ranks.size and every file in 0..@turns.size {
     every other in 0..@turns.size {
       (file == other or @turns[file] != @turns[other])
-        and (not @ranking.puts_before(file, other) or @turns[file] < @turns[other])
+        and (@replaced.has(file)
+          or @replaced.has(other)
+          or not @ranking.puts_before(file, other)
+          or @turns[file] < @turns[other])
     }
   }
 }
@@ -21,13 +24,17 @@ pub data Look { sample: Sample, now: MonotonicTime, position: Int }
 
 // Each file of a sample is one that the copy has been in since the sample before, unless the first
 // sample has it too. A sample may miss any files, and have any offsets. It may have an unsightable
-// file at any time, since `shows` leaves those out.
+// file at any time, since `shows` leaves those out, and a new file too. A replaced file has to be
+// found new, by the survey or by each sample that has it.
 spec fn follows(tree: Survey, truth: Route, looks: [Look]) -> Bool {
   truth.turns.size == tree.files.size and every at in 1..looks.size {
     looks[at - 1].position <= looks[at].position and every file in 0..tree.files.size {
       not shows(tree, looks[at].sample.files, file)
         or shows(tree, looks[0].sample.files, file)
-        or looks[at - 1].position <= truth.turns[file] <= looks[at].position
+        or tree.is_new[file]
+        or shows_new(tree, looks[at].sample.files, file)
+        or (not truth.replaced.has(file)
+          and looks[at - 1].position <= truth.turns[file] <= looks[at].position)
     }
   }
 }
@@ -38,13 +45,15 @@ spec fn Tracker.trails(self, truth: Route, position: Int) -> Bool {
     and truth.turns.size == @inference.seen.size
     and every file in 0..@inference.seen.size {
       not @inference.seen[file]
-        or truth.turns[file] < position
-        or (truth.turns[file] == position and @newest.has(file))
+        or (not truth.replaced.has(file)
+          and (truth.turns[file] < position
+            or (truth.turns[file] == position and @newest.has(file))))
     }
 }
 
 // If the copy follows a known order, that order is never dropped, and each file that's called
-// passed comes before the one that the copy is in.
+// passed comes before the one that the copy is in. The exception is a file that was itself
+// replaced, and that neither the survey nor any sample has found new.
 pub fn only_what_is_behind_is_passed(tree: Survey, truth: Route, looks: [Look]) -> ProofOnly<Bool> {
   proved require orders.rank_known_orders(tree).has(truth.ranking) and truth.keeps_to_its_order()
   proved require looks.size > 0 and follows(tree, truth, looks)
@@ -65,7 +74,12 @@ pub fn only_what_is_behind_is_passed(tree: Survey, truth: Route, looks: [Look]) 
   statuses = progress.census().0
   proof_only(
     progress.tracker.inference.has_order(truth.ranking) and every file in 0..tree.files.size {
-      statuses[file] != :passed or truth.turns[file] < looks[looks.size - 1].position
+      statuses[file] != :passed
+        or if truth.replaced.has(file) {
+          not progress.tracker.is_new[file]
+        } else {
+          truth.turns[file] < looks[looks.size - 1].position
+        }
     }
   )
 }

@@ -12,6 +12,9 @@ import subprocess
 import sys
 import time
 
+sys.dont_write_bytecode = True
+from piped import let_source_age
+
 IS_LARGE = len(sys.argv) > 1
 FILE_COUNT = int(sys.argv[1]) if IS_LARGE else 6000
 
@@ -53,6 +56,7 @@ def make_tree():
 
 def watch(command):
     """Returns the reports. A small copy is let run in bursts, or it would be over too soon."""
+    let_source_age()
     environment = {**os.environ, "LC_ALL": "C"}
     copy = subprocess.Popen(["sh", "-c", f"read go; {command}"], stdin=subprocess.PIPE,
                             stdout=subprocess.DEVNULL, env=environment, process_group=0)

@@ -19,10 +19,17 @@ def make_folder(path, count, size, name="{:06}"):
         Path(path, name.format(number)).write_bytes(b"x" * size)
 
 
+def let_source_age():
+    """Files that were made in the last 30 ms before a process began would be taken for new."""
+    time.sleep(0.1)
+
+
 def watch(command, options=(), step=100):
     """Returns the archive's files, and each report with the least and the most of them that the copy
     may have got past at the time.
     """
+    let_source_age()
+
     # The shell waits for the tool at the start, and for the reader at the end.
     script = f"read go; {command} && exec >/dev/null && cat"
     copy = subprocess.Popen(["sh", "-c", script], stdin=subprocess.PIPE, stdout=subprocess.PIPE,

@@ -11,7 +11,7 @@ import time
 from pathlib import Path
 
 sys.dont_write_bytecode = True
-from piped import counts, make_folder
+from piped import counts, let_source_age, make_folder
 
 
 def run(source, stdout=subprocess.PIPE, stderr=subprocess.PIPE):
@@ -29,6 +29,7 @@ def archived_files(source, entries):
 
 def watch_until_killed(file_count):
     """Reads this many files of tar's archive, in steps. Returns the last report and the list."""
+    let_source_age()
     copy = subprocess.Popen(["sh", "-c", "read go; exec tar --sort=name -cf - src"],
                             stdin=subprocess.PIPE, stdout=subprocess.PIPE)
     with open("reports", "wb") as output:

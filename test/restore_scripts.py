@@ -7,8 +7,12 @@ import re
 import shutil
 import signal
 import subprocess
+import sys
 import time
 from pathlib import Path
+
+sys.dont_write_bytecode = True
+from piped import let_source_age
 
 
 def make_source(own_files, files_per_folder=4):
@@ -33,6 +37,7 @@ def watch(command, pauses, misses_start=False):
     With `misses_start`, the tool takes no sample between the first two pauses. For some microseconds
     as it starts, a shell has its script open like any other file (see NOTES.md).
     """
+    let_source_age()
     copy = subprocess.Popen(command, stdin=subprocess.PIPE, stdout=subprocess.PIPE, bufsize=0)
     tool = None
     try:

@@ -5,8 +5,12 @@ trees with far fewer bytes to read than their sizes add up to.
 import os
 import re
 import subprocess
+import sys
 import time
 from pathlib import Path
+
+sys.dont_write_bytecode = True
+from piped import let_source_age
 
 MB = 1_000_000
 BYTES_PER_SECOND = 2 * MB
@@ -20,6 +24,7 @@ def write(path, size):
 
 def time_ranges(source, tar_option="--sparse", options=(), megabytes=8, speed=BYTES_PER_SECOND):
     """Watches until tar has written that much. Returns the ranges with an upper limit, in seconds."""
+    let_source_age()
     copy = subprocess.Popen(["tar", tar_option, "--sort=name", "-cf", "-", source],
                             stdout=subprocess.PIPE)
     with open("reports", "w") as reports:
