@@ -59,6 +59,8 @@
   followed link goes by its own ctime and folder. A file that's found new stays so, and if it was
   sighted before then, that sighting stands.
 - A new file that was opened after the last sighting is shown as the position while it's current.
+  The time that it's seen open doesn't count toward the costs. The least time left allows for 20 ms
+  that went unseen on each new file, so with thousands of them it's 0 for a while.
 - Under an order by inode, or in a batch that `find` sorts, a disk with no sighting stays unknown, and
   the time range covers both that it's done and that it's ahead. The files after a disk's last sighting
   stay unknown too, and once two disks have had sightings, no file is pending.

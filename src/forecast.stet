@@ -10,6 +10,10 @@ import ./tracker { Tracker }
 // noise.
 const shortest_stretch = 250ms
 
+// The time in a new file is only left out between two samples that have it, so up to one interval
+// at each end is not.
+const unseen_per_new_file = 20ms
+
 // One account of what the copy does.
 data Model { order: Order, habit: Habit }
 
@@ -32,6 +36,11 @@ pub fn Forecast.note_movement(edit self, tracker: Tracker, tree: Survey, now: Mo
   })
 
   @stretch_start = now
+}
+
+// Takes time that went on a new file out of the current stretch, since that work is never counted.
+pub fn Forecast.leave_out(edit self, time: Duration) {
+  @stretch_start = @stretch_start.map(start => start + time)
 }
 
 fn models(tracker: Tracker, tree: Survey) -> List<(Model, Standing)> {
@@ -74,6 +83,7 @@ pub fn Forecast.estimate(self, tracker: Tracker, tree: Survey, now: MonotonicTim
   unmoved_bytes = unmoved.sum(reading => tree.sizes[reading.file])
 
   has_unsightable = tree.is_unsightable.has(true)
+  unseen = unseen_per_new_file * tracker.new_file_count()
   var covered: Estimate? = none
   for (model, standing) in models(tracker, tree) {
     pace = @pace_so_far(model, standing, now)
@@ -93,6 +103,12 @@ pub fn Forecast.estimate(self, tracker: Tracker, tree: Survey, now: MonotonicTim
     if has_unsightable {
       least = @timing_of(model).pace.time_for(standing.ahead).low - (now - start).float_seconds()
       estimate.time_left.low = min(estimate.time_left.low, max(least, 0.0))
+    }
+
+    // That much of the time may have gone on new files, or on others that slipped by between them.
+    if unseen > 0s {
+      least = min(estimate.time_left.low, pace.least_time_for(standing.ahead, unseen))
+      estimate.time_left.low = max(least - unseen.float_seconds(), 0.0)
     }
 
     covered = covered?.covering(estimate) else estimate

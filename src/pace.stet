@@ -70,15 +70,36 @@ pub fn Pace.cost_of(self, work: Work) -> Span {
 pub fn Pace.time_for(self, work: Work) -> Span {
   if @stretches == 0 { return unlearned }
   cost = @cost_of(work)
-  noise = @fit().noise
-  margin = drift + noise / 4.0 + (0.5 + 2.0 * noise) / F64(@stretches).sqrt()
+  margin = @margin()
   Span { low: cost.low / margin, high: cost.high.map(high => high * margin) }
 }
 
-// The cost if this share of the time went on files.
-fn Pace.cost_at(self, share: F64, work: Work) -> Span {
-  on_files = if @files > 0.0 { share * F64(work.files) / @files } else { 0.0 }
-  on_bytes = if @bytes > 0.0 { (1.0 - share) * F64(work.bytes) / @bytes } else { 0.0 }
+// The least that the work is likely to take, if this much of the watched time went on other work.
+pub fn Pace.least_time_for(self, work: Work, elsewhere: Duration) -> F64 {
+  if @stretches == 0 { return 0.0 }
+  (fit, lost) = (@fit(), elsewhere.float_seconds() / @seconds)
+
+  // The cost is lowest where that time accounts for all that files seem to cost, or all that bytes
+  // do.
+  for_files = @cost_at(lost.clamp(fit.least_share, fit.most_share), work, lost)
+  for_bytes = @cost_at((1.0 - lost).clamp(fit.least_share, fit.most_share), work, lost)
+  min(for_files.low, for_bytes.low) / @margin()
+}
+
+fn Pace.margin(self) -> F64 {
+  noise = @fit().noise
+  drift + noise / 4.0 + (0.5 + 2.0 * noise) / F64(@stretches).sqrt()
+}
+
+// The cost if this share of the time went on files. `lost` is taken off that share and the rest.
+fn Pace.cost_at(self, share: F64, work: Work, lost: F64 = 0.0) -> Span {
+  on_files = if @files > 0.0 { max(share - lost, 0.0) * F64(work.files) / @files } else { 0.0 }
+  on_bytes = if @bytes > 0.0 {
+    max(1.0 - share - lost, 0.0) * F64(work.bytes) / @bytes
+  } else {
+    0.0
+  }
+
   seconds = @seconds * (on_files + on_bytes)
   is_limited = (@files > 0.0 or work.files == 0) and (@bytes > 0.0 or work.bytes == 0)
   Span { low: seconds, high: if is_limited { seconds } else { none } }

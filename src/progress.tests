@@ -163,6 +163,68 @@ test "the range holds the true time left, whichever holes and links the copy ski
   }, cut_short: cut_short)
 }
 
+// Which files of a batch are new, and the batch that the copy really takes them with.
+data Renewal { share: Share, turn: u8 }
+type RenewedBatches = List<(Batch, Renewal)> where 1 <= it.size <= 4
+
+table Share | of_two: Int {
+  no_file   | 0
+  half      | 1
+  whole     | 2
+}
+
+// Returns how many of the estimates had both limits.
+fn check_range_with_new_files(batches: [(Batch, Renewal)], shows_offsets: Bool) -> Int {
+  var files = List<(Text, Contents)>(), turns = Map<Text, (Int, Int)>()
+  for number, (batch, renewal) in batches {
+    for n in 0..batch.count {
+      is_new = n % 2 < renewal.share.of_two
+      files.push(("{number}/{n}", Contents { size: batch.size, is_new }))
+      turns["{number}/{n}"] = (if is_new { Int(renewal.turn) % batches.size } else { number }, n)
+    }
+  }
+
+  tree = tree_with_contents(files)
+  var ranks = List.filled(files.size, u32(0)), limited = 0
+  for rank, (path, _) in files.sorted_by(file => turns[file.0]) {
+    ranks[id_of(tree, path)] = u32(rank)
+  }
+
+  play(tree, 0s, shows_offsets, (_, estimate, left) => {
+    if estimate?.time_left is some(range) {
+      expect range.low <= left and left <= (range.high else F64.infinity())
+      if range.low > 0.0 and range.high is not none { limited += 1 }
+    }
+  }, other_ranks: ranks)
+
+  limited
+}
+
+test "the range holds the true time left, whenever the copy comes to the new files" (
+  batches: RenewedBatches,
+  shows_offsets: Bool,
+) {
+  _ = check_range_with_new_files(batches, shows_offsets)
+}
+
+test "the time in new files isn't taken for a slower copy" {
+  old_files = (Batch.medium, Renewal { share: :no_file, turn: 0 })
+  new_files = (each(Batch.huge, :large), Renewal { share: :whole, turn: 1 })
+  batches = [old_files, new_files, new_files, new_files, old_files, old_files, old_files]
+  expect check_range_with_new_files(batches, true) >= 8
+}
+
+test "the range holds while old and new files alternate, even in step with the samples" {
+  batches: List<(Batch, Share, u8)> = each(
+    [(:empty, :half, 0), (:tiny, :half, 1)],
+    [(:tiny, :no_file, 0), (:tiny, :whole, 0), (:tiny, :half, 0)],
+    [(:medium, :half, 0), (:huge, :no_file, 0), (:empty, :no_file, 0), (:empty, :no_file, 0)],
+  )
+
+  renewed = batches.map(((batch, share, turn)) => (batch, Renewal { share, turn }))
+  _ = check_range_with_new_files(renewed, each(true, false))
+}
+
 // Each batch is a folder, and those that are marked are reached by a link.
 type LinkedBatches = List<(Batch, Bool)> where 1 <= it.size <= 4
 

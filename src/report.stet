@@ -130,7 +130,7 @@ fn warnings(progress: Progress, phase: Phase, now: MonotonicTime) -> List<Text> 
     found.push("the survey lacks {unreadable.with_commas()} unreadable {kinds}")
   }
 
-  new_files = progress.tracker.is_new.count(is_new => is_new)
+  new_files = progress.tracker.new_file_count()
   if new_files > 0 {
     verb = if new_files == 1 { "is" } else { "are" }
     found.push("{count_text(new_files, "file")} {verb} newer than the process, and won't be passed")

@@ -6,8 +6,8 @@ import ./pace { Work, no_work }
 import ./survey { FileId, Survey }
 import ./tracker { Tracker }
 
-// `done` is the files that have been opened, and the bytes of them that have been read. The zones
-// in which nothing has been sighted are `unplaced`, and may be either behind the copy or ahead.
+// `done` is the files that have been opened, and the bytes of them that have been read. New files,
+// and the zones with no sighting, are `unplaced`, and may be either behind the copy or ahead.
 pub data Standing { done: Work = no_work, ahead: Work = no_work, unplaced: Work = no_work }
 
 pub fn measure(candidate: Candidate, tracker: Tracker, tree: Survey) -> List<(Habit, Standing)> {
@@ -17,10 +17,12 @@ pub fn measure(candidate: Candidate, tracker: Tracker, tree: Survey) -> List<(Ha
 
   var in_full = Standing {}
   for file, size in tree.sizes {
-    in_full.add(side_of(file, ranking, reach), Work { files: 1, bytes: size })
+    in_full.add(side_of(file, ranking, reach, tracker.is_new), Work { files: 1, bytes: size })
   }
 
-  opened = tracker.current.filter(reading => side_of(reading.file, ranking, reach) == :done)
+  opened = tracker.current.filter(
+    reading => side_of(reading.file, ranking, reach, tracker.is_new) == :done
+  )
   unread = opened.sum(reading => tree.sizes[reading.file] - reading.offset)
   in_full.done.bytes -= unread
   in_full.ahead.bytes += unread
@@ -28,7 +30,10 @@ pub fn measure(candidate: Candidate, tracker: Tracker, tree: Survey) -> List<(Ha
   habits.possible_in(tree).map(habit => {
     var standing = in_full
     habit.for_each_skip(tree, ranking, (file, skipped) => {
-      standing.add(side_of(file, ranking, reach), Work { files: 0, bytes: -skipped })
+      standing.add(side_of(file, ranking, reach, tracker.is_new), Work {
+        files: 0,
+        bytes: -skipped,
+      })
 
       // The survey can't tell where a file's holes are, so they're taken to come last.
       if opened.first_where(reading => reading.file == file) is some(reading) {
@@ -44,9 +49,10 @@ pub fn measure(candidate: Candidate, tracker: Tracker, tree: Survey) -> List<(Ha
 
 type Side = done | ahead | unplaced
 
-fn side_of(file: FileId, ranking: Ranking, reach: Reach) -> Side {
+fn side_of(file: FileId, ranking: Ranking, reach: Reach, is_new: [Bool]) -> Side {
   reached = reach.in_zone(ranking.zone_of(file))
-  if reached == -1 { :unplaced } else if ranking.ranks[file] <= reached { :done } else { :ahead }
+  if reached == -1 or is_new[file] { return :unplaced }
+  if ranking.ranks[file] <= reached { :done } else { :ahead }
 }
 
 fn Standing.add(edit self, side: Side, work: Work) {

@@ -195,6 +195,8 @@ pub fn Tracker.position(self) -> Reading? {
   guessed else detour else @current.last_where(reading => @newest.has(reading.file))
 }
 
+pub fn Tracker.new_file_count(self) -> Int { @is_new.count(is_new => is_new) }
+
 pub fn Tracker.statuses(self) -> List<Status> {
   claim result.size == @inference.seen.size
 
