@@ -624,3 +624,21 @@ test "a link's target that's found new is still never current" with scenarios {
       and tool.stderr().contains("1 file is newer")
   })
 }
+
+test "folders that a shell under en_US puts later are listed" with scenarios {
+  folders = "$RECYCLE.BIN apps Documents Éditions Fonts photos_2024 photos2024"
+  paths = folders.words().list().flat_map(folder => ["{folder}/1", "{folder}/2"])
+  with_old_files(paths.sorted().join(" "), () => {
+    (opened, entries) = each(
+      (4, "Documents/ Fonts/ apps/2 photos2024/ photos_2024/ Éditions/"),
+      (8, "Fonts/ photos2024/ photos_2024/ Éditions/2"),
+      (12, "photos2024/ photos_2024/2"),
+    )
+
+    tool = watch_for_rest(paths[..opened].join(" "))
+    expect list_after_death(tool) == list_of(entries)
+
+    // Only three orders are named, and in apps/ those by name still fit.
+    expect opened == 4 or last_report(tool.stderr()).contains("alphabetically")
+  })
+}
