@@ -87,8 +87,8 @@
 - The process has ended when all its threads have. The counts then stay as they were last seen, since
   it may have failed.
 - The report warns after 5 s with no new file or offset, and while a descendant won't show its files.
-- Alphabetical order ignores case and punctuation, as en_US does for ASCII names. Other characters
-  sort by their bytes.
+- In alphabetical order, ASCII's control characters count as punctuation. Any other character that
+  README.md doesn't name sorts by its bytes, as a letter after þ.
 - Folders with no kept files aren't shown among the branches. That includes one whose files are all
   left out, as cache/ is by `--exclude 'cache/*'`, and the branches above it are marked "(part)".
 - In the list of `--rest`, a left-out name has no entry of its own. A kept folder whose files are all

@@ -1,5 +1,6 @@
 // The orders in which a copy might visit the surveyed files.
 import system
+import ./alphabet
 import ./selection { Selection }
 import ./survey { FileId, Folder, Label, Survey }
 
@@ -194,18 +195,10 @@ fn sort_key(
     :listing | :inode | :find => []
     :name => label.name
     :path => concat([label.name, path_suffix])
-    :dictionary => dictionary_key(label.name)
+    :dictionary => alphabet.sort_key(label.name)
   }
 
   (batch, inode, name, label.listed_at)
-}
-
-// Sorts ASCII names much as a locale such as en_US does: by their letters and digits, and then with
-// lower case first. No name has a zero byte, so that can end a part of the key.
-fn dictionary_key(name: [u8]) -> List<u8> {
-  kept = name.filter(byte => byte.is_letter() or byte.is_digit() or byte >= 0x80)
-  cases = kept.map(byte => if byte is 'A'..='Z' { u8(2) } else { u8(1) })
-  concat([kept.lower_ascii(), [0], cases, [0], name])
 }
 
 type Walk { ranks: List<u32>, visited: u32 = 0 }
