@@ -642,3 +642,18 @@ test "folders that a shell under en_US puts later are listed" with scenarios {
     expect opened == 4 or last_report(tool.stderr()).contains("alphabetically")
   })
 }
+
+test "a folder on the way to a path is listed by what's kept in it" with scenarios {
+  with_old_files("docs/1 docs/2 docs/3 mail/cur/1 mail/new/1", () => {
+    tool = watch_for_rest("docs/1 docs/2", "--only docs --only mail/cur")
+    expect list_after_death(tool) == list_of("docs/2 docs/3 mail/cur/")
+  })
+}
+
+test "a folder with anything excluded is no entry, even if nothing in it is kept" with scenarios {
+  with_old_files("a/1 a/x.tmp a/s/1 b/1 cache/1", () => {
+    io.make_folders("/src/e")
+    tool = watch_for_rest("", "--exclude *.tmp --exclude cache/*")
+    expect list_after_death(tool) == list_of("a/1 a/s/ b/ e/")
+  })
+}
