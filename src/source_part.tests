@@ -1,13 +1,15 @@
 // These tests draw a source on a fake disk and a part of it, and compare the tool with a plain
 // model that goes by the paths alone.
 import system { FakeDisk }
+import ./inference { Status }
 import ./orders { Ranking }
 import ./process { OpenFile, Sample }
 import ./progress { Progress }
+import ./rest
 import ./selection { Selection }
 import ./source
 import ./survey { Folder, LeftOut, Survey }
-import ./trees { Name, SmallPath, path_text }
+import ./trees { Name, SmallPath, id_of, path_text }
 
 with Fs, Disk, FileInfo, FileControl = FakeDisk.new()
 
@@ -170,4 +172,31 @@ test "opening a left-out file changes no count, and just such a file is warned o
       expect progress.census().1.unknown == tree.files.size
     }
   }
+}
+
+test "the list takes in nothing that's left out, and a folder is an entry wherever it can be" (
+  drawn: List<SmallPath>,
+  rules: Rules,
+  choices: Choices,
+  drawn_statuses: [Status; 8],
+) {
+  world = World(drawn, rules, choices)
+  tree = world.survey()
+  statuses = List.filled_by(tree.files.size, file => drawn_statuses[file % 8])
+  unwanted = world.files.filter(file => {
+    world.cut_of(file) is not none or statuses[id_of(tree, text_of(file))] == :passed
+  })
+
+  // Each wanted file is listed by the shortest path that takes in only wanted files.
+  var expected = Set<Text>()
+  for file in world.files {
+    for depth in 1..=file.size {
+      if unwanted.any(other => is_within(other, file[..depth])) { continue }
+
+      expected.add("{text_of(file[..depth])}{if depth < file.size { "/" } else { "" }}\u{0}")
+      break
+    }
+  }
+
+  expect rest.listing(tree, statuses).utf8_lossy() == expected.keys().sorted().join("")
 }
