@@ -1,10 +1,7 @@
 # Notes
 
 ## Open questions
-- **Should `--rest` spell out a folder that has something left out?** It doesn't, since a folder with
-  no passed file is always one entry. So with `--only mail/cur` the list may have `mail/`, and tar then
-  takes all of mail/ unless it's told what to exclude. Naming only what's kept would spare that, but
-  with `--exclude '*.tmp'` the list could have nearly every file.
+None.
 
 ## Rules that must always hold
 1. An order that a sighting contradicts is dropped for good, and no other order is.
@@ -24,7 +21,7 @@
    shown without "(part)".
 10. Leaving names out never changes how an order ranks the rest.
 11. In the list of `--rest`, each current, pending or unknown file is covered by exactly one entry, and
-    no passed file by any.
+    no passed file by any. Nor is anything that the survey left out.
 12. With `--rest`, standard output has the list and nothing else.
 13. A new file is never a sighting, and never passed. So replacing one file never gets another passed
     before the copy has reached it.
@@ -91,5 +88,5 @@
   README.md doesn't name sorts by its bytes, as a letter after þ.
 - Folders with no kept files aren't shown among the branches. That includes one whose files are all
   left out, as cache/ is by `--exclude 'cache/*'`, and the branches above it are marked "(part)".
-- In the list of `--rest`, a left-out name has no entry of its own. A kept folder whose files are all
-  left out is listed like an empty one.
+- A folder that couldn't be listed is an entry of `--rest` even if the options would leave out some of it,
+  since the survey can't tell.

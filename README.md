@@ -49,19 +49,18 @@ the copy is still running, and keep the list outside the source.
   aren't listed, though they may have been in a buffer or a pipe when the copy died.
 - **Files newer than the survey may be missed.** They're copied only if they're below a listed folder.
 - The same goes for a name that couldn't be examined, which the report warns of.
-- A folder that has a passed file isn't listed, so tar doesn't restore its owner, mode or times.
+- A folder that has a passed file or anything left out isn't listed, so tar doesn't restore its owner,
+  mode or times. If it has something left out and nothing kept, it won't be made.
 
 Each entry is a path relative to the source, in its exact bytes, followed by a NUL. A folder with no
-passed file at any depth, even one that's empty or couldn't be listed, is one entry, which ends in `/`
-and stands for all that's below it. Each other current, pending or unknown file is an entry, and the
-source itself never is. Entries are sorted by their bytes, with the final `/`.
+passed file and nothing left out at any depth, even one that's empty or couldn't be listed, is one entry,
+which ends in `/` and stands for all that's below it. Each other current, pending or unknown file is an
+entry, and the source itself never is. Entries are sorted by their bytes, with the final `/`.
 
 If watching fails or is interrupted, there's no list. A copy that finished still leaves one, since
 the file that it was last seen in is never passed.
 
-With `--follows-links`, give the first tar `-h`. **A listed folder may hold things that were left out,**
-so give that tar the copy's exclusions too, before `-T`. That includes a folder on the way to a path:
-after `--only mail/cur` the list may have `mail/`, and `--anchored --exclude=mail/cache` keeps that out.
+With `--follows-links`, give the first tar `-h`.
 
 ## Copies that take part of the source
 Say what the copy leaves out, since the tool can't see that for itself. Otherwise the time left is too
@@ -224,8 +223,8 @@ another name, but that each kept file is recognized by its path, and no left-out
 - The first left-out file that a sample has open is noted for the warning, unless the first sample had
   it too, and the note never changes. Telling whether a file is left out is only tested.
 - The entries that are worked out for `--rest` are sorted, and cover each current, pending or unknown
-  file exactly once, and no passed file. That they're all printed, with the right paths, and which
-  folders are entries, is only tested. A folder's entry may also take in things that were left out.
+  file exactly once, and no passed file. That they're all printed, with the right paths, which
+  folders are entries, and that none takes in what's left out, is only tested.
 - While it watches with `--rest`, standard output gets nothing but the list, at most once, and no
   report follows it. That the list does come, and only when it should, is only tested.
 

@@ -427,11 +427,11 @@ test "a folder that can't be listed is in the rest, and a name that can't be exa
   })
 }
 
-test "a left-out name has no entry of its own, and a part is still one entry" with scenarios {
+test "a left-out name has no entry of its own, and a part is spelled out" with scenarios {
   with_nine_files(() => {
     (options, entries) = each(
-      ("--exclude 3 --exclude e --exclude c/1 --exclude s/*", "b/2 b/s/ c/ z"),
-      ("--only b --only c/2", "b/2 b/3 b/s/ c/"),
+      ("--exclude 3 --exclude e --exclude c/1 --exclude s/*", "b/2 c/2 z"),
+      ("--only b --only c/2", "b/2 b/3 b/s/ c/2"),
     )
     expect list_after_death(watch_for_rest("b/1 b/2", options)) == list_of(entries)
   })

@@ -51,7 +51,7 @@ fn entries_in(tree: Survey, folder: Folder, prefix: [u8], statuses: [Status]) ->
 
     path = concat([prefix, subfolder.label.name, "/"])
     (first_file, files_end) = (subfolder.first_file, subfolder.files_end)
-    if statuses[first_file..files_end].has(:passed) {
+    if subfolder.is_part() or statuses[first_file..files_end].has(:passed) {
       entries.append(entries_in(tree, subfolder, path, statuses))
     } else {
       entries.push(Entry { path, first_file, files_end })
