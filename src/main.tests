@@ -657,3 +657,14 @@ test "a folder with anything excluded is no entry, even if nothing in it is kept
     expect list_after_death(tool) == list_of("a/1 a/s/ b/ e/")
   })
 }
+
+test "a link is listed even if it's passed" with scenarios {
+  with_old_files("a/1 a/2 b/1 b/2 c/1", () => {
+    for link in ["a/l", "c/l"] { file_details.make_symlink("../b/1", in_source(link)) }
+    wait(2s)
+    tool = watch_for_rest("a/1 a/2 b/1 b/2")
+    expect list_after_death(tool) == list_of("a/l b/2 c/")
+    report = last_report(tool.stderr())
+    expect report.contains("\n4 passed, 1 current, ") and report.contains("✓ finished a/\n")
+  })
+}
