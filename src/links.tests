@@ -3,9 +3,11 @@
 import file_details
 import io
 import system { FakeDisk }
+import ./inference { Status }
 import ./orders
 import ./process { OpenFile, Sample }
 import ./progress { Progress }
+import ./rest
 import ./selection { Selection }
 import ./source
 import ./survey { LeftOut }
@@ -196,6 +198,28 @@ test "a link is left out by its own path, and no file that a kept one leads to i
     // Only its real name may be sighted, and only if no kept link leads to it as well.
     by_link = kept.any(each => each.opens == visit.opens and each.is_by_link)
     if by_link or not is_taken { expect progress.tracker.sightings == 0 }
+  }
+}
+
+test "the list covers each link once unless links are followed, and no other passed file" (
+  items: Items,
+  follows_links: Bool,
+  drawn_statuses: [Status; 8],
+) {
+  make_world(items)
+  tree = source.survey_folder("/w/in", follows_links)
+  statuses = List.filled_by(tree.files.size, file => drawn_statuses[file % 8])
+  entries = rest.listing(tree, statuses).split(0).map(entry => entry.utf8_lossy())
+  for file, status in statuses {
+    path = path_text(tree, file)
+    kind = file_details.metadata(system.any_path("/w/in/{path}"), follow: false)?.kind
+    is_kept_link = not follows_links and kind == system.FileKind.link
+    covering =
+      entries.filter(entry => entry == path or (entry.ends_with("/") and path.starts_with(entry)))
+    expect covering.size == Int(status != :passed or is_kept_link)
+
+    // A passed link still keeps its folders from being entries.
+    if status == :passed { expect covering.all(entry => entry == path) }
   }
 }
 
