@@ -21,7 +21,8 @@ None.
    shown without "(part)".
 10. Leaving names out never changes how an order ranks the rest.
 11. In the list of `--rest`, each current, pending or unknown file is covered by exactly one entry, and
-    no passed file by any. Nor is anything that the survey left out.
+    so is each kept link unless links are followed. No other passed file is covered, and nor is anything
+    that the survey left out.
 12. With `--rest`, standard output has the list and nothing else.
 13. A new file is never a sighting, and never passed. So replacing one file never gets another passed
     before the copy has reached it.

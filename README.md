@@ -55,7 +55,9 @@ the copy is still running, and keep the list outside the source.
 Each entry is a path relative to the source, in its exact bytes, followed by a NUL. A folder with no
 passed file and nothing left out at any depth, even one that's empty or couldn't be listed, is one entry,
 which ends in `/` and stands for all that's below it. Each other current, pending or unknown file is an
-entry, and the source itself never is. Entries are sorted by their bytes, with the final `/`.
+entry. Without `--follows-links`, so is each other symbolic link, even a passed one, since a killed tar
+leaves empty files in place of links. The source itself is never an entry. Entries are sorted by their
+bytes, with the final `/`.
 
 If watching fails or is interrupted, there's no list. A copy that finished still leaves one, since
 the file that it was last seen in is never passed.

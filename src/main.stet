@@ -22,7 +22,7 @@ data Options {
   exclude: List<Text>,  // leave out each file or folder that matches
   exclude_from: List<cli.File>,  // a file with such a pattern on each line
   only: List<Text>,  // leave out all but this file or folder, which is relative to the source
-  rest: Bool,  // report to standard error, and then list what isn't passed, for tar --null -T
+  rest: Bool,  // report to standard error, and then list what's left to copy, for tar --null -T
 }
 
 type Interval = Duration where it > 0s, "has to be more than 0s"

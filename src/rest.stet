@@ -9,6 +9,11 @@ spec fn times_covered(entries: [Entry], file: Int) -> Int {
   entries.count(entry => entry.first_file <= file < entry.files_end)
 }
 
+// A link is due even if it's passed, since tar leaves an empty file in its place until the end.
+spec fn is_due(tree: Survey, file: Int, status: Status) -> Bool {
+  status != :passed or tree.is_symlink[file]
+}
+
 // `statuses` has every surveyed file.
 pub fn listing(tree: Survey, statuses: [Status]) -> List<u8> {
   sorted_entries(tree, statuses).flat_map(entry => concat([entry.path, "\u{0}"]))
@@ -16,7 +21,10 @@ pub fn listing(tree: Survey, statuses: [Status]) -> List<u8> {
 
 fn sorted_entries(tree: Survey, statuses: [Status]) -> List<Entry> {
   require statuses.size == tree.files.size
-  claim every file, status in statuses { times_covered(result, file) == Int(status != :passed) }
+  claim every file, status in statuses {
+    times_covered(result, file) == Int(is_due(tree, file, status))
+  }
+
   claim every at in 1..result.size { result[at - 1].path[..] <= result[at].path[..] }
 
   var entries = entries_in(tree, tree.top, "", statuses)
@@ -26,19 +34,20 @@ fn sorted_entries(tree: Survey, statuses: [Status]) -> List<Entry> {
 
 // `prefix` is how the paths in the folder begin. The folder itself is never an entry.
 fn entries_in(tree: Survey, folder: Folder, prefix: [u8], statuses: [Status]) -> List<Entry> {
-  require folder.files_end <= statuses.size
+  require folder.files_end <= statuses.size and statuses.size == tree.files.size
   claim every file, status in statuses {
     times_covered(result, file)
-      == Int(folder.first_file <= file < folder.files_end and status != :passed)
+      == Int(folder.first_file <= file < folder.files_end and is_due(tree, file, status))
   }
 
   var entries = List<Entry>()
   for own in folder.first_file..folder.own_files_end {
     invariant every file, status in statuses {
-      times_covered(entries, file) == Int(folder.first_file <= file < own and status != :passed)
+      times_covered(entries, file)
+        == Int(folder.first_file <= file < own and is_due(tree, file, status))
     }
 
-    if statuses[own] == :passed { continue }
+    if statuses[own] == :passed and not tree.is_symlink[own] { continue }
     path = concat([prefix, tree.files[own].name])
     entries.push(Entry { path, first_file: own, files_end: own + 1 })
   }
@@ -46,7 +55,8 @@ fn entries_in(tree: Survey, folder: Folder, prefix: [u8], statuses: [Status]) ->
   for at, subfolder in folder.subfolders {
     invariant every file, status in statuses {
       end = if at == 0 { folder.own_files_end } else { folder.subfolders[at - 1].files_end }
-      times_covered(entries, file) == Int(folder.first_file <= file < end and status != :passed)
+      times_covered(entries, file)
+        == Int(folder.first_file <= file < end and is_due(tree, file, status))
     }
 
     path = concat([prefix, subfolder.label.name, "/"])

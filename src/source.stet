@@ -166,9 +166,10 @@ fn Surveyor.entry_in(
 
   // A copy sorts a link by its own inode, so one that leads to another disk is no mount.
   details = target else own
+  is_symlink = own.kind == :link and @trail is none
   kind: survey.Kind = match details.kind {
     :folder => if own.device == disk or target is not none { :folder } else { :mount }
-    else => :file(Contents { ..contents_of(details), is_new: @has_changed(own) })
+    else => :file(Contents { ..contents_of(details), is_new: @has_changed(own), is_symlink })
   }
 
   Entry {

@@ -19,7 +19,14 @@ pub type Kind = file(Contents) | folder | mount | unreadable | left_out(is_folde
 
 // `holes` is how many of the bytes take no room on the disk. A file that has other names has a
 // `link_id`, which they share.
-pub data Contents { size: Int, holes: Int = 0, link_id: Identity? = none, is_new: Bool = false }
+pub data Contents {
+  size: Int,
+  holes: Int = 0,
+  link_id: Identity? = none,
+  is_new: Bool = false,
+  is_symlink: Bool = false,
+}
+
 pub data Identity { disk: Int, inode: Int }
 
 // What a copy could sort an entry by. `listed_at` is its position in its folder's listing.
@@ -83,9 +90,12 @@ pub type Survey {
   // By file, whether it and its folder have both changed since the process began. It may have been
   // replaced, and then the copy goes by an inode or a place in the listing that it no longer has.
   pub readonly is_new: List<Bool>,
+  // By file, whether it's a symbolic link. None is marked in a survey that follows links.
+  pub readonly is_symlink: List<Bool>,
   pub selection: Selection? = none,  // what it was taken with, if any option asked for a part
 }
   claim @is_unsightable.size == @files.size and @is_new.size == @files.size
+  claim @is_symlink.size == @files.size
   claim @top.first_file == 0 and @top.files_end == @files.size
 
 // Sparse files can add up to more than an Int holds.
@@ -99,6 +109,7 @@ type Found {
   files: List<Label> = [],
   sizes: List<Int> = [],
   is_new: List<Bool> = [],
+  is_symlink: List<Bool> = [],
   total_bytes: Int = 0,
   sparse: List<Skippable> = [],
   linked: Map<Identity, Skippable> = Map(),
@@ -106,7 +117,7 @@ type Found {
   subfolders: List<(Identity, FileId, FileId)> = [],  // each one's `first_file` and `files_end`
   link_targets: Set<Identity> = Set(),
 }
-  claim @is_new.size == @files.size
+  claim @is_new.size == @files.size and @is_symlink.size == @files.size
 
 // `list` is given a folder's path below the top, which is empty for the top itself. It returns the
 // entries in the system's order, or none if the folder can't be read.
@@ -115,12 +126,12 @@ pub fn Survey.new(list: fn([u8]) -> List<Entry>?) -> Survey {
   top = found.add_folder("", Label { name: [], inode: 0, listed_at: 0 }, false, list)
   is_unsightable = found.reached_by_links()
   found.gather_repeats(is_unsightable)
-  Found { files, sizes, is_new, total_bytes, sparse, linked, .. } = take found
+  Found { files, sizes, is_new, is_symlink, total_bytes, sparse, linked, .. } = take found
   skippable = sparse + linked.filter_map((_, file) => {
     if file.names.size > 1 or file.holes > 0 { file } else { none }
   })
 
-  Survey { top, files, sizes, total_bytes, skippable, is_unsightable, is_new }
+  Survey { top, files, sizes, total_bytes, skippable, is_unsightable, is_new, is_symlink }
 }
 
 // A folder is listed once under each of its names, and a file may be new in any of those listings.
@@ -162,6 +173,7 @@ fn Found.add_file(edit self, take label: Label, contents: Contents, identity: Id
   @files.push(label)
   @sizes.push(contents.size)
   @is_new.push(contents.is_new)
+  @is_symlink.push(contents.is_symlink)
   @identities.push(identity)
 }
 
