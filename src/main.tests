@@ -668,3 +668,20 @@ test "a link is listed even if it's passed" with scenarios {
     expect report.contains("\n4 passed, 1 current, ") and report.contains("✓ finished a/\n")
   })
 }
+
+test "a left-out file that the copy wrote and dated gives no warning, unless it's read"
+    with scenarios {
+  with_old_files("old/x", () => {
+    io.make_folders("/src/new")
+    tool = watch_for_rest("", "--only old --every 100ms")
+    file_details.copy_with_times("/src/old/x", "/src/new/x")
+
+    // It has no details, as when it's closed in the middle of a sample.
+    file_details.make_symlink("/src/new/x", "/proc/7/fd/4")
+    wait(500ms)
+    expect not tool.stderr().contains("Warning")
+
+    copy_each(["/src/new/x"])
+    expect tool.stderr().contains("the copy opened new/x, which is left out")
+  })
+}
