@@ -1,3 +1,4 @@
+import file_details
 import system { FakeDisk }
 import ./fake_proc { open_in, start_process, start_thread }
 
@@ -42,6 +43,36 @@ test "a log that's closed in the middle of a sample isn't taken for a file that 
 
   io.remove("/proc/7/fdinfo/3")
   expect sampled(watched, "/in") == ""
+}
+
+// What a descriptor stands for at one of its two reads.
+type Use = closed | writing | reading_another
+
+fn info_for(use: Use, other_inode: Int) -> Fs.read {
+  match use {
+    :closed => :failed(:missing)
+    :writing => :ok(concat(["pos:\t0\nflags:\t01\nino:\t1\n"]))
+    :reading_another => :ok(concat(["pos:\t0\nflags:\t00\nino:\t{other_inode}\n"]))
+  }
+}
+
+test "a file that's only written is never sampled, whatever its date and whenever it's closed" (
+  before: Use,
+  after: Use,
+  date: u32?,
+) {
+  start_process(7)
+  var watched = attach(7)
+  Fs.time += 1_000_000_000
+  io.save("/in/copy", "data")
+  if date.map(seconds => FileTime.from_seconds(seconds)) is some(time) {
+    file_details.set_times("/in/copy", time, time)
+  }
+
+  open_in(7, 3, "/in/copy")
+  Fs.read.answer_next(info_for(before, 2))
+  if before != :writing { Fs.read.answer_next(info_for(after, 3)) }
+  expect watched.open_file(7, "3", "/in/") is none
 }
 
 // The offset that's sampled if a descriptor's flags and inode change between its two reads.
