@@ -131,8 +131,9 @@ fn Watched.open_file(edit self, pid: Pid, descriptor: Str, prefix: [u8]) -> Open
   }
 
   // A tiny file is often closed before its details can be read, but it was open all the same. So is
-  // a log that's opened for each line, which only its time of change tells apart.
-  if (try metadata_at(target)).modified >= @attached_at {
+  // one that was being written, which only its time of change tells apart: a copy puts its date
+  // back.
+  if (try metadata_at(target)).changed >= @attached_at {
     none
   } else {
     OpenFile { path, offset: 0 }
