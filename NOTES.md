@@ -1,7 +1,13 @@
 # Notes
 
 ## Open questions
-None.
+- **Should a followed link that's replaced hide more than itself?** The one rule for new files can't keep
+  rule 13 there. A link to a folder is a branch, so the old files below it can be passed too soon, as
+  those of a moved folder can. A link that's pointed elsewhere after the survey gets its new target
+  sighted out of turn. README.md gives both as limits.
+- **Is rule 13 needed for `find` in a folder of over 10,000 names?** If a replacement moves a name in the
+  listing, or its temporary name is counted, the survey's batches can differ from find's. README.md gives
+  that as a limit.
 
 ## Rules that must always hold
 1. An order that a sighting contradicts is dropped for good, and no other order is.

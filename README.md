@@ -35,8 +35,8 @@ wrong or the process or the folder can't be watched, 1 if watching or printing f
 
 ## Finishing a copy that died
 With `--rest`, the reports go to standard error. After the last one, when the process has ended or
-`--for` has run out, standard output gets a list of what that report doesn't call passed. Attach while
-the copy is still running, and keep the list outside the source.
+`--for` has run out, standard output gets a list of what that report doesn't call passed, and of links.
+Attach while the copy is still running, and keep the list outside the source.
 
     cp -a /backup /restored &    # makes /restored
     tmp/main $! /backup --rest > /tmp/rest
@@ -47,8 +47,13 @@ the copy is still running, and keep the list outside the source.
 **The result may still lack files,** so compare it with the source, as by `diff -r`, before you rely on it:
 - **Files just before the last one seen may have been read but never written.** They're passed, and so
   aren't listed, though they may have been in a buffer or a pipe when the copy died.
-- **Files newer than the survey may be missed.** They're copied only if they're below a listed folder.
-- The same goes for a name that couldn't be examined, which the report warns of.
+- **What was added or changed since the copy began may be missed,** even if that was before the survey.
+  Only a file that's found to be [new](#sources-that-change) is sure to be covered.
+- A name that couldn't be examined, which the report warns of, is copied only if it's below a listed folder.
+- **Some names can get whole folders passed too soon,** if a shell sorted them, as in
+  `cp -a source/* target`. The alphabetical order is bash's under en_US.UTF-8 with glibc 2.36, for names of
+  printable ASCII and the letters À to ÿ. It may differ for other characters, and for names that are alike
+  but for both punctuation and case or accents, such as `Disk_1` and `disk1`. So may another locale's.
 - A folder that has a passed file or anything left out isn't listed, so tar doesn't restore its owner,
   mode or times. If it has something left out and nothing kept, it won't be made.
 
@@ -63,6 +68,24 @@ If watching fails or is interrupted, there's no list. A copy that finished still
 the file that it was last seen in is never passed.
 
 With `--follows-links`, give the first tar `-h`.
+
+## Sources that change
+A file that's saved again by a rename may not be where the copy expects it, so its turn can't be known. A
+file is therefore *new* if it and its folder have both changed since the watched process began, even if
+its date was put back. That's judged at the survey, and again whenever it's seen open.
+
+A new file is never a sighting, and never passed. It's current as any open file is, and otherwise unknown.
+The time range covers both that it's done and that it's ahead, and the report warns, as in "2 files are
+newer than the process, and won't be passed".
+
+- **If a script made the source, watch its copy instead,** since all that the script made is new. So is what
+  was made in the last 30 ms before the watched process began.
+- **A moved folder can still mislead,** and get files passed too soon. So can a followed link that's made to
+  lead elsewhere, and a change to a folder of over 10,000 names that shifts `find`'s batches.
+- **Other changes may be missed from when the copy began,** and not only from the survey. A file that's
+  rewritten in place may be passed, and so may one that's replaced after the survey and never seen open.
+- It goes by the disk's times of change. If they're coarse, as on FAT, or come from a clock that's behind,
+  a file that was replaced soon after the process began may be taken for an old one.
 
 ## Copies that take part of the source
 Say what the copy leaves out, since the tool can't see that for itself. Otherwise the time left is too
@@ -158,7 +181,7 @@ With the option:
 ## How it works
 It surveys the source folder, and then looks in /proc every 10 ms for files that the process or its
 descendants have open. A newly opened file is a *sighting*, unless the first sample had it, it's a
-shell's script, it's left out or a followed link leads to it. It tests 25 or 29 walking orders
+shell's script, it's new or left out, or a followed link leads to it. It tests 25 or 29 walking orders
 against these:
 
 - Each folder is sorted as listed (`tar`), by inode (`cp`), by name, by path or alphabetically, and
@@ -175,9 +198,9 @@ against these:
 | A file is | If |
 |-|-|
 | current | it was open when any file was last seen open, or it was the last to be sighted |
-| passed | it was sighted earlier, or every remaining order puts it before a sighted file |
-| pending | every remaining order puts it after all the sighted files |
-| unknown | the orders disagree or can't tell, none remains, or nothing has been sighted yet |
+| passed | it isn't new, and it was sighted earlier or every remaining order puts it before a sighted file |
+| pending | it isn't new, and every remaining order puts it after all the sighted files |
+| unknown | it's new, the orders disagree or can't tell, none remains, or nothing has been sighted yet |
 
 "Passed" means that the copy has moved beyond the file, and not that it was copied correctly.
 
@@ -201,23 +224,24 @@ another name, but that each kept file is recognized by its path, and no left-out
 - **No file is passed too soon, if the copy keeps to one of the orders.** That order is never dropped,
   and only files before the one that the copy is in, or died in, are passed, however many files the
   samples miss. Three things limit this:
-  - The copy has to match the order exactly. "Alphabetically" is only close to how a shell sorts in
-    en_US, and differs on names such as `$RECYCLE.BIN`, `Éditions`, or `disk_1` beside `disk1`. With
-    `cp -a source/* target`, such a name can get whole folders passed too soon, and so left off the list
-    of `--rest`.
-  - The process mustn't open a file out of turn, unless that file is in the first sample, is left out,
-    or is one that a followed link leads to. The limits above can break this, and so can leaving out
-    `--follows-links`.
+  - The copy has to match the order exactly, which a shell's may not for the names that are warned of
+    above. Only a replaced file may come at any turn, and it can be passed too soon itself if it's never
+    found new.
+  - The process mustn't open a file out of turn, unless that file is in the first sample, is found new
+    by the survey or that sample, is left out, or is one that a followed link leads to. The limits above
+    can break this, and so can leaving out `--follows-links`.
   - A file that the copy skips, or fails to write, is passed all the same.
 - An order is dropped exactly when it puts a newly sighted file before one that was sighted earlier,
   and it never comes back.
 - A file that was never sighted is passed only if every remaining order agrees, and never when none
   remains.
-- A file that a followed link leads to is never current or sighted. It's passed exactly when an order
-  remains and every remaining one puts it before a sighted file.
+- Once the survey or a sample has found a file new, it's never sighted, passed or pending. Telling
+  whether a file is new is only tested.
+- A file that a followed link leads to is never current or sighted. It's passed exactly when it isn't
+  new, an order remains and every remaining one puts it before a sighted file.
 - Any other kept file is current while a sample has it open, and so are those that were sighted last.
-  It's sighted exactly when a sample has it open, it isn't current already, and the first sample didn't
-  have it.
+  It's sighted exactly when a sample has it open, it isn't new or current already, and the first sample
+  didn't have it.
 - Passed, current, pending and unknown files add up to the total of what's kept.
 - A branch is finished exactly when every surveyed file in it, at any depth, is passed, and nothing in
   it was unreadable.
@@ -225,8 +249,9 @@ another name, but that each kept file is recognized by its path, and no left-out
 - The first left-out file that a sample has open is noted for the warning, unless the first sample had
   it too, and the note never changes. Telling whether a file is left out is only tested.
 - The entries that are worked out for `--rest` are sorted, and cover each current, pending or unknown
-  file exactly once, and no passed file. That they're all printed, with the right paths, which
-  folders are entries, and that none takes in what's left out, is only tested.
+  file exactly once. So they do each file that the survey marked as a link, and no other passed file.
+  That the right files are marked, that the entries are all printed with the right paths, which folders
+  are entries, and that none takes in what's left out, is only tested.
 - While it watches with `--rest`, standard output gets nothing but the list, at most once, and no
   report follows it. That the list does come, and only when it should, is only tested.
 
@@ -237,15 +262,20 @@ another name, but that each kept file is recognized by its path, and no left-out
 - Following links, and finding the files that they lead to. Generated sources are compared with a plain
   model, and test/links.py watches a real `tar -h`.
 - The sequence that each order puts the files in, and which files it leaves uncompared. These are
-  compared with plain models, and test/find.py watches a real `find`, if the disk is ext4. The
-  alphabetical order is compared with en_US on just one list of 16 names.
+  compared with plain models, and test/find.py watches a real `find`, if the disk is ext4.
+  test/alphabet.py compares the alphabetical order with a real bash's on some 700 names, if the machine has
+  glibc 2.36.
+- Which files are new, and when the process began. Simulated copies come to a replaced file at any turn,
+  and test/finish.py replaces one under a real `cp -a`. slow/large_index.sh does so with a file of 1 GB.
 - Reading /proc, which includes leaving out a shell's script and files that are being written.
-  test/restore_scripts.py runs real scripts that keep themselves, a list of names or a log in the source.
+  test/restore_scripts.py runs real scripts that keep themselves, a list of names or a log in the source,
+  and test/finish.py a real `cp -a` whose target is there.
 - That a file stops being current once the copy has moved on, and which one is shown as the position.
 - The costs and the time range. The range is an estimate, tested on simulated copies of generated
   trees at a steady speed. test/time_left.py checks it loosely against a real `tar`.
 - The bytes of the `--rest` list, which are compared with a plain model that goes by paths. test/rest.py
-  kills a real `tar`, and hands the list to another.
+  kills a real `tar`, and hands the list to another. test/finish.py checks the links after a killed
+  `tar | tar`.
 - The display, including "(part)" and the warnings. Its branch lines are compared with a plain model
   that goes by paths. test/copies.py checks the counts, and the finished, current and pending lines at
   every level, against real runs of `cp`, `tar` and Python's `os.walk`. slow/million.sh does so for the
