@@ -131,6 +131,9 @@ pub fn Tracker.observe(edit self, tree: Survey, sampled: [OpenFile]) {
   // Those are read further and closed just as the copy's own file is, so it's never a sighting.
   opened = files.filter(file => not found_open.has(file) and offset_in(@current, file) is none)
   sighted = opened.filter(file => not @is_new[file])
+
+  // Without this step, the claim about dropped orders takes a long search.
+  prove every file in 0..file_count { sighted.has(file) == before.sights(tree, sampled, file) }
   if not sighted.is_empty() {
     @inference.sight(sighted)
     @sightings += sighted.size
@@ -153,6 +156,10 @@ pub fn Tracker.observe(edit self, tree: Survey, sampled: [OpenFile]) {
 }
 
 fn Tracker.note_new(edit self, tree: Survey, sampled: [OpenFile]) {
+  claim @is_new.size == old @is_new.size and every file in 0..@is_new.size {
+    @is_new[file] == ((old @is_new)[file] or shows_new(tree, sampled, file))
+  }
+
   for open in sampled {
     if open.is_new and tree.find(open.path) is some(file) { @is_new[file] = true }
   }
