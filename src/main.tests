@@ -685,3 +685,101 @@ test "a left-out file that the copy wrote and dated gives no warning, unless it'
     expect tool.stderr().contains("the copy opened new/x, which is left out")
   })
 }
+
+test "a pipe and a broken link are passed as files, and only a kept link is listed" with scenarios {
+  with_old_files("a/1 b/1 b/2", () => {
+    file_details.make_pipe("/src/a/p", 0x180)
+    file_details.make_symlink("nothing", "/src/a/l")
+    wait(2s)
+    (options, entries) = each(("", "a/l b/2"), ("--follows-links", "b/2"))
+    tool = watch_for_rest("a/1 b/1 b/2", options)
+    expect list_after_death(tool) == list_of(entries)
+    report = last_report(tool.stderr())
+    expect report.contains(": 5 files, 3 B\n") and report.contains("\n4 passed, 1 current, ")
+    expect report.contains("✓ finished a/\n")
+  })
+}
+
+test "a file that's added before the survey is new, and one that's added after it is ignored"
+    with scenarios {
+  with_old_files("a/1 a/2 b/1 b/2", () => {
+    write_file("/src/a/3", "1")
+    tool = watch_for_rest("")
+    write_file("/src/b/3", "1")
+    copy_each(["/src/a/1", "/src/a/2", "/src/b/3", "/src/b/1", "/src/b/2"])
+    expect list_after_death(tool) == list_of("a/3 b/2")
+    report = last_report(tool.stderr())
+    expect report.contains(": 5 files, ") and report.contains(" after 4 sightings\n")
+    expect report.contains("\n3 passed, 1 current, 0 pending, 1 unknown\n")
+    expect report.contains("? unknown  a/\n")
+    expect warnings_in(report) == [one_file_is_newer]
+  })
+}
+
+const one_file_is_newer = "1 file is newer than the process, and won't be passed"
+
+fn warnings_in(report: Str) -> List<Text> {
+  report.lines().filter_map(line => copy line.strip_prefix("Warning    "))
+}
+
+test "the warnings keep their order, and that of no movement ends with the process" with scenarios {
+  with_old_files("a/1 a/x.tmp b/1", () => {
+    for path in ["a/x.tmp", "b/1"] { replace_file(path) }
+    tool = watch_for_rest("a/1 a/x.tmp", "--exclude *.tmp")
+    wait(6500ms)
+    lasting: List<Text> = [one_file_is_newer, "the copy opened a/x.tmp, which is left out"]
+    expect warnings_in(last_report(tool.stderr())) == lasting + ["no movement seen for 6 s"]
+
+    expect list_after_death(tool) == list_of("a/1 b/")
+    expect warnings_in(last_report(tool.stderr())) == lasting
+  })
+}
+
+test "a followed link is new if it has been made again, and not if its target has" with scenarios {
+  with_old_files("a/1", () => {
+    write_file("/outside/file", "1")
+    file_details.make_symlink("/outside/file", "/src/a/l")
+    wait(2s)
+    is_made_again = each(false, true)
+    if is_made_again {
+      io.remove("/src/a/l")
+      file_details.make_symlink("/outside/file", "/src/a/l")
+    } else {
+      io.save("/outside/file", "2")
+    }
+
+    tool = watch_for_rest("", "--follows-links")
+    expect list_after_death(tool) == list_of("a/")
+    report = last_report(tool.stderr())
+    expect report.contains(": 2 files, 2 B\n")
+    expect warnings_in(report) == if is_made_again { [one_file_is_newer] } else { [] }
+  })
+}
+
+test "the spaces in a file of patterns are part of them, even before a #" with scenarios {
+  with_old_files("x", () => {
+    for name in ["x ", " #y"] { write_file("/src/{name}", "1") }
+    write_file("/skip", "x \n #y\n")
+    wait(2s)
+    tool = watch_for_rest("", "--exclude-from /skip")
+    expect list_after_death(tool) == list_of("x")
+    report = last_report(tool.stderr())
+    expect report.contains(": 1 file, ") and report.contains("\nLeft out   0 folders, 2 files\n")
+  })
+}
+
+test "a given path may be a broken link, or be excluded" with scenarios {
+  with_old_files("a/1 z", () => {
+    file_details.make_symlink("nothing", "/src/gone")
+    wait(2s)
+    (options, total, left_out, entries) = each(
+      ("--only gone", ": 1 file, 0 B\n", "1 folder, 1 file", "gone"),
+      ("--only a --exclude a", "\nThere are no files to copy.\n", "1 folder, 2 files", ""),
+    )
+
+    tool = watch_for_rest("", options)
+    expect list_after_death(tool) == list_of(entries)
+    report = last_report(tool.stderr())
+    expect report.contains(total) and report.contains("\nLeft out   {left_out}\n")
+  })
+}
