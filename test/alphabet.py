@@ -9,7 +9,7 @@ import sys
 from pathlib import Path
 
 sys.dont_write_bytecode = True
-from piped import let_source_age
+from harness import copying, skip, watching
 
 CHARACTERS = [chr(code) for code in [*range(0x20, 0x7f), *range(0xc0, 0x100)] if chr(code) != "/"]
 PUNCTUATION = [each for each in CHARACTERS if not each.isalnum() and each != "$"]
@@ -39,31 +39,23 @@ def make_locale():
 
 
 if not make_locale():
-    Path(os.environ["SKIP_FILE"]).write_text("it needs glibc 2.36 and the source of its en_US")
-    sys.exit()
+    skip("it needs glibc 2.36 and the source of its en_US")
 
 names = drawn_names(random.Random(1))
 os.mkdir("src")
 for name in names:
     Path("src", name).touch()
-let_source_age()
 
 script = 'shopt -s dotglob; for path in src/*; do read go; exec 3< "$path"; echo "$path"; done; read go'
-shell = subprocess.Popen(["bash", "-c", script], stdin=subprocess.PIPE, stdout=subprocess.PIPE, bufsize=0,
-                         env={**os.environ, "LOCPATH": os.getcwd(), "LC_ALL": "en_US.UTF-8"})
-tool = subprocess.Popen([os.environ["PROGRAM"], str(shell.pid), "src", "--every", "1ms"],
-                        stdout=subprocess.PIPE, encoding="utf-8")
-try:
-    tool.stdout.readline()
+with copying("bash", "-c", script, LOCPATH=os.getcwd(), LC_ALL="en_US.UTF-8") as shell, \
+        watching(shell, every="1ms") as tool:
     opened = []
     for count in range(1, len(names) + 1):
-        shell.stdin.write(b"\n")
-        opened.append(shell.stdout.readline().decode().rstrip("\n"))
-        row = next(line for line in tool.stdout if re.match(rf"Orders .* {count:,} sighting", line))
-        assert "none fits" not in row, opened[-2:]
+        shell.resume()
+        opened.append(shell.wait_for_pause().decode().rstrip("\n"))
+        tool.wait_until(lambda reports: re.search(rf"^Orders .* {count:,} sighting", reports[-1], re.M))
+        assert "none fits" not in tool.reports()[-1], opened[-2:]
 
     # Four orders are alphabetical throughout, and two more at the top level.
-    assert "6 of 25 left" in row and "alphabetically" in tool.stdout.readline(), row
-finally:
-    shell.kill()
-    tool.kill()
+    report = tool.fresh_report()
+    assert re.search(r"^Orders +6 of 25 left.*\n.*alphabetically", report, re.M), report

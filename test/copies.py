@@ -13,7 +13,7 @@ import sys
 import time
 
 sys.dont_write_bytecode = True
-from piped import let_source_age
+from harness import copying, counts, watching
 
 IS_LARGE = len(sys.argv) > 1
 FILE_COUNT = int(sys.argv[1]) if IS_LARGE else 6000
@@ -56,32 +56,16 @@ def make_tree():
 
 def watch(command):
     """Returns the reports. A small copy is let run in bursts, or it would be over too soon."""
-    let_source_age()
-    environment = {**os.environ, "LC_ALL": "C"}
-    copy = subprocess.Popen(["sh", "-c", f"read go; {command}"], stdin=subprocess.PIPE,
-                            stdout=subprocess.DEVNULL, env=environment, process_group=0)
-    every = "1s" if IS_LARGE else "50ms"
-    with open("reports", "w") as reports:
-        tool = subprocess.Popen([os.environ["PROGRAM"], str(copy.pid), "src", "--every", every],
-                                stdout=reports)
-    try:
-        while os.path.getsize("reports") == 0:
-            assert tool.poll() is None, "the tool ended before its first report"
-            time.sleep(0.01)
-        copy.stdin.close()
+    with copying("sh", "-c", f"read go; {command}", stdout=subprocess.DEVNULL) as copy, \
+            watching(copy, every="1s" if IS_LARGE else "50ms") as tool:
+        copy.resume()
         while not IS_LARGE and copy.poll() is None:
-            os.killpg(copy.pid, signal.SIGSTOP)
+            copy.signal_all(signal.SIGSTOP)
             time.sleep(0.015)
-            os.killpg(copy.pid, signal.SIGCONT)
+            copy.signal_all(signal.SIGCONT)
             time.sleep(0.0005)
-        assert copy.wait() == 0 and tool.wait(30) == 0
-    finally:
-        tool.kill()
-        if copy.poll() is None:
-            os.killpg(copy.pid, signal.SIGKILL)
-
-    with open("reports") as reports:
-        return re.split(r"^sh \(\d+\) in .*\n", reports.read(), flags=re.M)[1:]
+        assert copy.wait() == 0
+        return tool.wait_for_end()
 
 
 def branch_spans(visits):
@@ -116,8 +100,7 @@ def check_branches(report, rank, spans, checked):
 
 def check(report, visits, ranks, spans, checked):
     """Returns how many files the report calls passed."""
-    counts = re.search(r"^(\S+) passed, (\S+) current, (\S+) pending, (\S+) unknown$", report, re.M)
-    passed, current, pending, unknown = (int(n.replace(",", "")) for n in counts.groups())
+    passed, current, pending, unknown = counts(report)
     assert passed + current + pending + unknown == len(visits), report
     assert "none fits" not in report, report
     if current == 0:

@@ -6,11 +6,12 @@ import subprocess
 import sys
 
 sys.dont_write_bytecode = True
-from piped import counts, during, make_folder, watch
+from harness import counts, make_folder, skip
+from piped import during, watch_archive
 
 
 def find_keeps_its_order():
-    files, reports = watch("find src -type f | tar -cf - -T -", step=250)
+    files, reports = watch_archive("find src -type f | tar -cf - -T -", step=250)
     for report, _, _ in reports:
         assert "none fits" not in report, report
     last = reports[-1][0]
@@ -19,7 +20,7 @@ def find_keeps_its_order():
 
 
 def tar_drops_it_in_the_large_folder():
-    files, reports = watch("tar -cf - src", step=250)
+    files, reports = watch_archive("tar -cf - src", step=250)
     end = max(at for at, path in enumerate(files) if path.startswith("src/mail/cur/"))
 
     # Only three orders are named. Six list each folder as tar does, and nothing has parted them yet.
@@ -30,8 +31,8 @@ def tar_drops_it_in_the_large_folder():
 
 def find_sorts_by_all_the_names():
     """Too few files are kept for find to sort them, were it not for the others."""
-    files, reports = watch("find src -name '*.tmp' -prune -o -type f -print | tar -cf - -T -",
-                           ["--exclude", "*.tmp"], step=250)
+    files, reports = watch_archive("find src -name '*.tmp' -prune -o -type f -print | tar -cf - -T -",
+                                   ["--exclude", "*.tmp"], step=250)
     assert len(files) == 9000 and files == sorted(files, key=lambda path: os.stat(path).st_ino)
 
     # Only three orders are named. In one folder, find's agrees with the four that go by inode.
@@ -42,9 +43,7 @@ def find_sorts_by_all_the_names():
 
 # On some kinds of disk, such as tmpfs and NFS, find doesn't sort.
 if subprocess.check_output(["stat", "-f", "-c", "%t", "."], text=True).strip() != "ef53":
-    with open(os.environ["SKIP_FILE"], "w") as reason:
-        reason.write("it needs ext4")
-    sys.exit()
+    skip("it needs ext4")
 
 make_folder("src/mail/cur", 30_000, 1000)
 make_folder("src/mail/sent", 3000, 1000)

@@ -9,44 +9,12 @@ import signal
 import subprocess
 import sys
 import time
-from contextlib import contextmanager
 from pathlib import Path
 
 sys.dont_write_bytecode = True
-from piped import counts, let_source_age, make_folder
+from harness import copying, counts, make_folder, running, watching
 
 SCALE = 10 if len(sys.argv) > 1 else 1
-
-
-def reports():
-    return Path("reports").read_text(errors="replace").split(f" in {os.path.realpath('src')}: ")[1:]
-
-
-@contextmanager
-def started(*command, **streams):
-    with subprocess.Popen(command, **streams) as process:
-        try:
-            yield process
-        finally:
-            process.kill()
-
-
-@contextmanager
-def watching(copy, *options):
-    """Gives a function that waits for a fresh sample. The copy has to end inside the block."""
-    command = [os.environ["PROGRAM"], str(copy.pid), "src", "--every", "10ms", "--rest", *options]
-    with open("rest", "w") as rest, open("reports", "w") as log, \
-            started(*command, stdout=rest, stderr=log) as tool:
-
-        def wait_for_sample():
-            wanted = len(reports()) + 2
-            while len(reports()) < wanted:
-                assert tool.poll() is None, "the tool ended early"
-                time.sleep(0.005)
-
-        wait_for_sample()
-        yield wait_for_sample
-        assert tool.wait(30) == 0
 
 
 def finish():
@@ -75,20 +43,19 @@ def index_is_replaced(frees_early_inode):
     Path("src/index").write_bytes(b"x" * 100_000_000 * SCALE)
     make_folder("src", 20_480, 2000 * SCALE, name="z{}")
     os.rename("src/spare", "spare")
-    let_source_age()
 
-    with started("cp", "-aT", "src", "dst") as copy:
+    with copying("cp", "-aT", "src", "dst") as copy:
         run_until(copy, lambda: len(os.listdir("dst")) >= 100)
         if frees_early_inode:
             os.remove("spare")
         shutil.copy2("src/index", "src/saved")
         os.rename("src/saved", "src/index")
-        with watching(copy) as wait_for_sample:
+        with watching(copy, "--rest") as tool:
             run_until(copy, lambda: os.path.exists("dst/index"))
-            wait_for_sample()
+            tool.wait_for_sample()
             copy.kill()
+            last = tool.wait_for_end()[-1]
 
-    last = reports()[-1]
     assert "1 file is newer than the process" in last and "none fits" not in last, last
     assert counts(last)[0] < len(os.listdir("dst")), last
     finish()
@@ -101,19 +68,19 @@ def links_are_put_off():
     for link in links:
         make_folder(f"src/{os.path.dirname(link)}", 100, 2000, name="{:05}")
         os.symlink("../d00/00000", f"src/{link}")
-    let_source_age()
 
-    with started("tar", "-C", "src", "-cf", "-", ".", stdout=subprocess.PIPE) as copy, \
-            started("tar", "-C", "dst", "-xpf", "-", stdin=subprocess.PIPE) as unpacker, \
-            watching(copy) as wait_for_sample:
+    with copying("tar", "-C", "src", "-cf", "-", ".") as copy, \
+            running("tar", "-C", "dst", "-xpf", "-") as unpacker, \
+            watching(copy, "--rest") as tool:
         for _ in range(30):
             unpacker.stdin.write(copy.stdout.read(128_000))
             unpacker.stdin.flush()
-            wait_for_sample()
+            tool.wait_for_sample()
         unpacker.kill()
         copy.kill()
+        last = tool.wait_for_end()[-1]
 
-    assert counts(reports()[-1])[0] > 1000, reports()[-1]
+    assert counts(last)[0] > 1000, last
     assert any(Path("dst", link).is_file() and not Path("dst", link).is_symlink() for link in links)
     finish()
     assert [os.readlink(f"dst/{link}") for link in links] == ["../d00/00000"] * 30
@@ -122,18 +89,17 @@ def links_are_put_off():
 def target_is_in_the_source():
     start_afresh()
     make_folder("src/old", 50_000, 200, name="x{}")
-    let_source_age()
 
     script = "read go; cp -a src/old src/new; echo; read go; exec 3< src/new/x0; echo; read go"
-    with started("sh", "-c", script, stdin=subprocess.PIPE, stdout=subprocess.PIPE, bufsize=0) as copy, \
-            watching(copy, "--only", "old") as wait_for_sample:
+    with copying("sh", "-c", script) as copy, watching(copy, "--rest", "--only", "old") as tool:
         for warning in [None, "the copy opened new/x0, which is left out"]:
-            copy.stdin.write(b"\n")
-            copy.stdout.readline()
-            wait_for_sample()
-            text = Path("reports").read_text(errors="replace")
-            assert warning in text if warning else "which is left out" not in text, reports()[-2]
+            copy.resume()
+            copy.wait_for_pause()
+            report = tool.fresh_report()
+            text = "".join(tool.reports())
+            assert warning in text if warning else "which is left out" not in text, report
         copy.kill()
+        tool.wait_for_end()
 
 
 index_is_replaced(frees_early_inode=False)

@@ -6,13 +6,14 @@ import shutil
 import sys
 
 sys.dont_write_bytecode = True
-from piped import branches, counts, during, make_folder, watch
+from harness import branches, counts, make_folder
+from piped import during, watch_archive
 
 FOLLOW = ["--follows-links"]
 
 
 def link_to_the_last_branch():
-    _, reports = watch("tar -h --sort=name --hard-dereference -cf - src", FOLLOW)
+    _, reports = watch_archive("tar -h --sort=name --hard-dereference -cf - src", FOLLOW)
     for report in during(0, 3000, reports):
         assert counts(report)[0] == 0 and "finished" not in report, report
 
@@ -28,22 +29,22 @@ def link_to_the_last_branch():
 
 
 def link_that_is_not_followed():
-    _, reports = watch("tar --sort=name -cf - src")
+    _, reports = watch_archive("tar --sort=name -cf - src")
     assert ": 9,001 files, 18.0 MB\n" in reports[-1][0], reports[-1]
     assert any("\nNow        2026-12/" in report for report, _, _ in reports)
 
 
 def link_that_is_left_out():
-    _, reports = watch("tar -h --sort=name --exclude=0-latest -cf - src",
-                       [*FOLLOW, "--exclude", "0-latest"])
+    _, reports = watch_archive("tar -h --sort=name --exclude=0-latest -cf - src",
+                               [*FOLLOW, "--exclude", "0-latest"])
     last = reports[-1][0]
     assert ": 9,000 files, " in last and "\nLeft out   1 folder, 0 files\n" in last, last
     assert any("\nNow        2026-12/" in report for report, _, _ in reports)
 
 
 def link_to_what_is_left_out():
-    files, reports = watch("tar -h --sort=name --exclude=2026-12 -cf - src",
-                           [*FOLLOW, "--exclude", "2026-12"])
+    files, reports = watch_archive("tar -h --sort=name --exclude=2026-12 -cf - src",
+                                   [*FOLLOW, "--exclude", "2026-12"])
     assert sum(path.startswith("src/0-latest/") for path in files) == 3000
     for report, _, _ in reports:
         assert ": 9,000 files, " in report and "which is left out" not in report, report
@@ -51,7 +52,7 @@ def link_to_what_is_left_out():
 
 
 def link_to_a_folder_outside():
-    _, reports = watch("tar -h --sort=name -cf - src", FOLLOW, step=20)
+    _, reports = watch_archive("tar -h --sort=name -cf - src", FOLLOW, step=20)
     for report in during(0, 500, reports):
         assert counts(report)[0] == 0, report
     last = reports[-1][0]

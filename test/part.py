@@ -1,19 +1,16 @@
 #!/usr/bin/env python3
 """Attaches the built program to real copies that take only part of the source."""
-import os
 import re
-import subprocess
 import sys
-import time
 from pathlib import Path
 
 sys.dont_write_bytecode = True
-from piped import counts, during, make_folder, watch
+from harness import copying, counts, make_folder, run_without_copy, watching
+from piped import during, watch_archive
 
 
 def run(*options):
-    return subprocess.run([os.environ["PROGRAM"], str(os.getpid()), "src", "--for", "10ms", *options],
-                          capture_output=True, text=True)
+    return run_without_copy("src", "--for", "10ms", *options, text=True)
 
 
 def check_part(report, total, left_out):
@@ -23,8 +20,9 @@ def check_part(report, total, left_out):
 
 def tar_with_exclusions():
     patterns = ["cache", "*.tmp", "video"]
-    _, reports = watch("tar --sort=name --exclude=cache --exclude='*.tmp' --exclude=video -cf - src",
-                       [f"--exclude={pattern}" for pattern in patterns])
+    _, reports = watch_archive(
+        "tar --sort=name --exclude=cache --exclude='*.tmp' --exclude=video -cf - src",
+        [f"--exclude={pattern}" for pattern in patterns])
     for report, _, _ in reports:
         check_part(report, "5,000 files, 10.0 MB", "3 folders, 500 files")
         assert not re.search("cache/|video/|Warning", report), report
@@ -56,7 +54,8 @@ def one_pattern_at_a_time():
 
 def tar_with_paths():
     paths = ["mail/cur", "docs", "mail/cache"]
-    _, reports = watch(f"tar -C src -cf - {' '.join(paths)}", [f"--only={path}" for path in paths])
+    _, reports = watch_archive(f"tar -C src -cf - {' '.join(paths)}",
+                               [f"--only={path}" for path in paths])
     for report, _, _ in reports:
         check_part(report, "6,500 files, 13.0 MB", "2 folders, 0 files")
         assert " of 29 left " in report and not re.search(r"\(part\)|Warning", report), report
@@ -72,36 +71,16 @@ def tar_with_paths():
 
 def reports_while_opening(first, later):
     """A shell has `first` open as the tool attaches. Returns a report for each of the later paths."""
-    script = "echo; while read path; do exec 3< src/$path; echo; done"
-    shell = subprocess.Popen(["sh", "-c", f"exec 3< {first}; {script}"], stdin=subprocess.PIPE,
-                             stdout=subprocess.PIPE, bufsize=0)
-    shell.stdout.readline()
-    with open("reports", "w") as output:
-        tool = subprocess.Popen([os.environ["PROGRAM"], str(shell.pid), "src", "--every", "10ms",
-                                 "--exclude", "*.tmp", "--exclude", "cache"], stdout=output)
-
-    def reports():
-        return Path("reports").read_text(errors="replace").split(f"sh ({shell.pid})")[1:]
-
-    def fresh_report():
-        """The next report may rest on an earlier sample, and the newest may be half written."""
-        wanted = len(reports()) + 1
-        while len(reports()) < wanted + 2:
-            assert tool.poll() is None, "the tool ended early"
-            time.sleep(0.01)
-        return reports()[wanted]
-
-    try:
-        fresh_report()
-        shown = []
-        for path in later:
-            shell.stdin.write(f"{path}\n".encode())
-            shell.stdout.readline()
-            shown.append(fresh_report())
-        return shown
-    finally:
-        shell.kill()
-        tool.kill()
+    script = f"exec 3< {first}; echo; while read path; do exec 3< src/$path; echo; done"
+    with copying("sh", "-c", script) as shell:
+        shell.wait_for_pause()
+        with watching(shell, "--exclude", "*.tmp", "--exclude", "cache") as tool:
+            shown = []
+            for path in later:
+                shell.resume(path)
+                shell.wait_for_pause()
+                shown.append(tool.fresh_report())
+            return shown
 
 
 def left_out_files_are_opened():

@@ -11,13 +11,11 @@ import time
 from pathlib import Path
 
 sys.dont_write_bytecode = True
-from piped import counts, let_source_age, make_folder
+from harness import copying, counts, make_folder, run_without_copy, watching
 
 
-def run(source, stdout=subprocess.PIPE, stderr=subprocess.PIPE):
-    options = ["--rest", "--every", "10ms", "--for", "200ms"]
-    return subprocess.run([os.environ["PROGRAM"], str(os.getpid()), source, *options],
-                          stdout=stdout, stderr=stderr)
+def run(source, **streams):
+    return run_without_copy(source, "--rest", "--every", "10ms", "--for", "200ms", **streams)
 
 
 def archived_files(source, entries):
@@ -29,42 +27,20 @@ def archived_files(source, entries):
 
 def watch_until_killed(file_count):
     """Reads this many files of tar's archive, in steps. Returns the last report and the list."""
-    let_source_age()
-    copy = subprocess.Popen(["sh", "-c", "read go; exec tar --sort=name -cf - src"],
-                            stdin=subprocess.PIPE, stdout=subprocess.PIPE)
-    with open("reports", "wb") as output:
-        tool = subprocess.Popen([os.environ["PROGRAM"], str(copy.pid), "src", "--every", "10ms", "--rest"],
-                                stdout=subprocess.PIPE, stderr=output)
-
-    def reports():
-        return Path("reports").read_text(errors="replace").split(f" ({copy.pid}) in ")[1:]
-
-    def wait_for_sample():
-        """The next report may rest on an earlier one."""
-        wanted = len(reports()) + 2
-        while len(reports()) < wanted:
-            assert tool.poll() is None, "the tool ended early"
-            time.sleep(0.005)
-
-    try:
-        wait_for_sample()
-        copy.stdin.close()
+    with copying("sh", "-c", "read go; exec tar --sort=name -cf - src") as copy, \
+            watching(copy, "--rest") as tool:
+        copy.resume()
         files = (member for member in tarfile.open(fileobj=copy.stdout, mode="r|") if member.isfile())
         for number, _ in zip(range(file_count), files):
             if number % 100 == 0:
-                wait_for_sample()
+                tool.wait_for_sample()
 
         # Once tar sleeps on the full pipe, just one file is open.
         while Path(f"/proc/{copy.pid}/stat").read_text().split()[2] != "S":
             time.sleep(0.005)
-        wait_for_sample()
+        tool.wait_for_sample()
         copy.kill()
-        entries, _ = tool.communicate(timeout=30)
-        assert tool.returncode == 0
-        return reports()[-1], entries
-    finally:
-        copy.kill()
-        tool.kill()
+        return tool.wait_for_end()[-1], Path("rest").read_bytes()
 
 
 def tar_is_killed():

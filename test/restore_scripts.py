@@ -2,17 +2,14 @@
 """Attaches the built program to real restore scripts that use files of the source folder for their
 own ends. Each reads the files of src/a, src/b and src/c in path order.
 """
-import os
 import re
 import shutil
 import signal
-import subprocess
 import sys
-import time
 from pathlib import Path
 
 sys.dont_write_bytecode = True
-from piped import let_source_age
+from harness import branches, copying, watching
 
 
 def make_source(own_files, files_per_folder=4):
@@ -26,47 +23,28 @@ def make_source(own_files, files_per_folder=4):
     return paths
 
 
-def reports():
-    return re.split(r"^\S+ \(\d+\) in .*\n", Path("reports").read_text(), flags=re.M)[1:]
-
-
 def watch(command, pauses, misses_start=False):
-    """The command prints a line at each of its pauses, and goes on when it's sent one. The tool
-    attaches in the first. Returns a report from each pause, and the last report.
+    """The tool attaches in the command's first pause. Returns a report from each pause, and then all
+    of the reports.
 
     With `misses_start`, the tool takes no sample between the first two pauses. For some microseconds
     as it starts, a shell has its script open like any other file (see NOTES.md).
     """
-    let_source_age()
-    copy = subprocess.Popen(command, stdin=subprocess.PIPE, stdout=subprocess.PIPE, bufsize=0)
-    tool = None
-    try:
-        shown = []
-        for pause in range(pauses):
-            assert copy.stdout.readline(), "the command ended early"
-            if tool is None:
-                with open("reports", "w") as output:
-                    tool = subprocess.Popen(
-                        [os.environ["PROGRAM"], str(copy.pid), "src", "--every", "10ms"],
-                        stdout=output)
-            tool.send_signal(signal.SIGCONT)
+    with copying(*command) as copy:
+        copy.wait_for_pause()
+        with watching(copy) as tool:
+            shown = [tool.fresh_report()]
+            if misses_start:
+                tool.process.send_signal(signal.SIGSTOP)
+            for _ in range(pauses - 1):
+                copy.resume()
+                copy.wait_for_pause()
+                tool.process.send_signal(signal.SIGCONT)
+                shown.append(tool.fresh_report())
 
-            # The next report may rest on an earlier sample, and the newest may be half written.
-            wanted = len(reports()) + 1
-            while len(reports()) < wanted + 2:
-                assert tool.poll() is None, "the tool ended early"
-                time.sleep(0.01)
-            shown.append(reports()[wanted])
-            if misses_start and pause == 0:
-                tool.send_signal(signal.SIGSTOP)
-            copy.stdin.write(b"\n")
-
-        assert copy.wait(60) == 0 and tool.wait(30) == 0
-        return shown, reports()[-1]
-    finally:
-        copy.kill()
-        if tool:
-            tool.kill()
+            copy.resume()
+            assert copy.wait(60) == 0
+            return shown, tool.wait_for_end()
 
 
 def check_nothing_passed(report):
@@ -79,9 +57,8 @@ def check_at(path, paths, report):
     assert re.search(rf"^(Now|Last seen) +{path} ", report, re.M), report
     assert "none fits" not in report, report
     assert f"\n{paths.index(path)} passed, " in report, report
-    finished = re.search(r"^  ✓ finished (.*)", report, re.M)
     earlier = [f"{folder}/" for folder in "abc" if folder < path[0]]
-    assert (finished[1].split() if finished else []) == earlier, report
+    assert branches("finished", report) == earlier, report
 
 
 PAUSE = "echo; read go\n"
@@ -110,9 +87,9 @@ def script_is_no_sighting(shell, starts_late):
 def copy_dies_and_script_lives_on(shell):
     paths = make_source({"restore.sh": ""})
     Path("src/restore.sh").write_text(PAUSE + reading(paths[:8]) + PAUSE)
-    shown, last = watch([shell, "src/restore.sh"], pauses=10)
+    shown, reports = watch([shell, "src/restore.sh"], pauses=10)
     check_at("b/4", paths, shown[-1])
-    check_at("b/4", paths, last)
+    check_at("b/4", paths, reports[-1])
 
 
 def list_of_names_is_no_sighting():
@@ -121,9 +98,9 @@ def list_of_names_is_no_sighting():
     Path("src/tools/names").write_text("heading\n" + "".join(f"{path}\n" for path in paths[:8]))
     script = f"""exec 4< src/tools/names; {PAUSE} read heading <&4; {PAUSE}
                  while read path <&4; do {reading(["$path"])} done; {PAUSE}"""
-    shown, last = watch(["sh", "-c", script], pauses=11)
+    shown, reports = watch(["sh", "-c", script], pauses=11)
     check_nothing_passed(shown[1])
-    for path, report in zip(paths[:8] + ["b/4", "b/4"], shown[2:] + [last]):
+    for path, report in zip(paths[:8] + ["b/4", "b/4"], shown[2:] + reports[-1:]):
         check_at(path, paths, report)
 
 
@@ -141,9 +118,10 @@ for path in sorted(glob.glob("src/[abc]/*")):
 
 def log_is_no_sighting():
     make_source({"restore.log": ""}, files_per_folder=2000)
-    _, last = watch(["python3", "-c", LOGGER], pauses=1)
+    _, reports = watch(["python3", "-c", LOGGER], pauses=1)
+    last = reports[-1]
     assert "none fits" not in last and "✓ finished a/" in last, last
-    assert not any("restore.log" in report for report in reports())
+    assert not any("restore.log" in report for report in reports)
 
 
 for shell in ["sh", "bash"]:

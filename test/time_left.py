@@ -4,13 +4,12 @@ trees with far fewer bytes to read than their sizes add up to.
 """
 import os
 import re
-import subprocess
 import sys
 import time
 from pathlib import Path
 
 sys.dont_write_bytecode = True
-from piped import let_source_age
+from harness import copying, watching
 
 MB = 1_000_000
 BYTES_PER_SECOND = 2 * MB
@@ -22,36 +21,26 @@ def write(path, size):
     Path(path).write_bytes(b"x" * size)
 
 
-def time_ranges(source, tar_option="--sparse", options=(), megabytes=8, speed=BYTES_PER_SECOND):
-    """Watches until tar has written that much. Returns the ranges with an upper limit, in seconds."""
-    let_source_age()
-    copy = subprocess.Popen(["tar", tar_option, "--sort=name", "-cf", "-", source],
-                            stdout=subprocess.PIPE)
-    with open("reports", "w") as reports:
-        tool = subprocess.Popen(
-            [os.environ["PROGRAM"], str(copy.pid), source, "--every", "100ms", *options],
-            stdout=reports)
-    try:
-        while os.path.getsize("reports") == 0:
-            assert tool.poll() is None, "the tool ended before its first report"
-            time.sleep(0.01)
+def watch(source, tar_option="--sparse", options=(), megabytes=8, speed=BYTES_PER_SECOND):
+    """Returns the reports as one text, once tar has written that much."""
+    with copying("tar", tar_option, "--sort=name", "-cf", "-", source) as copy, \
+            watching(copy, *options, source=source, every="100ms") as tool:
         for _ in range(megabytes * MB // 40_000):
             time.sleep(len(copy.stdout.read(40_000)) / speed)
         copy.kill()
-        assert tool.wait(30) == 0
-    finally:
-        copy.kill()
-        tool.kill()
+        return "".join(tool.wait_for_end())
 
-    found = re.findall(r"^Time left +(?:up|([\d.]+) (\w+)) to ([\d.]+) (\w+)$",
-                       Path("reports").read_text(), re.M)
+
+def time_ranges(text):
+    """Returns the ranges that have an upper limit, in seconds."""
+    found = re.findall(r"^Time left +(?:up|([\d.]+) (\w+)) to ([\d.]+) (\w+)$", text, re.M)
     return [(float(low or 0) * SECONDS_IN[low_unit or "s"], float(high) * SECONDS_IN[high_unit])
             for low, low_unit, high, high_unit in found]
 
 
 def check(source):
     """The source has 48 MB to read, so 20 to 24 s are left. A busy machine only makes that longer."""
-    ranges = time_ranges(source)
+    ranges = time_ranges(watch(source))
     assert len(ranges) >= 10, ranges
     assert all(low < 300 and high >= 20 for low, high in ranges), (source, ranges)
 
@@ -79,7 +68,8 @@ write("twice/v/file", 5 * MB)
 for number in range(40):
     os.symlink("file", f"twice/v/link{number}")
 start = time.monotonic()
-low, high = time_ranges("twice", "-h", ["--follows-links"], megabytes=39, speed=5 * MB)[-1]
+text = watch("twice", "-h", ["--follows-links"], megabytes=39, speed=5 * MB)
 seconds_for_5_mb = (time.monotonic() - start) * 5 / 39
-assert ": 81 files, 245.0 MB\n" in Path("reports").read_text()
+low, high = time_ranges(text)[-1]
+assert ": 81 files, 245.0 MB\n" in text
 assert low <= 2 * seconds_for_5_mb and high >= 41, (low, high, seconds_for_5_mb)
