@@ -4,7 +4,7 @@ import io
 import system
 import tasks
 import ./display { Display }
-import ./process { Pid, Watched }
+import ./process { Pid, Watched, sample_interval }
 import ./progress { Progress }
 import ./report
 import ./rest
@@ -37,7 +37,6 @@ Options is cli.Cli {
   only as "--only PATH"
 }
 
-const sample_interval = 10ms
 const longest_wait_for_first_report = 1s
 
 // Reports until the process ends, or the time limit is reached. With `--rest`, the list follows.

@@ -5,6 +5,8 @@ import io
 import system { FileTime }
 import unix { Metadata }
 
+pub const sample_interval = 10ms
+
 pub type Pid = Int where it >= 1
 
 // `started` tells it from a later process that's given the same id. `scripts` has the files that a

@@ -1,6 +1,7 @@
 // All that's known about one copy. It uses no ports: samples and the time are passed in.
-import ./forecast { Estimate, Forecast }
+import ./forecast { Forecast }
 import ./inference { Status }
+import ./outlook { Estimate }
 import ./process { Sample }
 import ./strays { Strays }
 import ./survey { FileId, Survey }

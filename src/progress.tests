@@ -1,8 +1,8 @@
-// These tests play a whole copy, sampled every 10 ms, on a disk where a megabyte costs 10 ms, and a
-// file 2 ms unless the test says otherwise.
+// These tests play a whole copy, sampled as main does, on a disk where a megabyte costs 10 ms, and
+// a file 2 ms unless the test says otherwise.
 import ./orders
 import ./pace { Span }
-import ./process { OpenFile }
+import ./process { OpenFile, sample_interval }
 import ./survey { Contents, Entry, FileId, Identity }
 import ./trees { entry_of, id_of, tree_with_contents, tree_with_sizes }
 
@@ -49,7 +49,7 @@ fn play(
         check(at, progress.estimate(start + at), (total - at).float_seconds())
       }
 
-      at += 10ms
+      at += sample_interval
     }
 
     opened_at = closed_at

@@ -1,8 +1,8 @@
 // Lays out what's known about the copy as lines of text.
 import unicode
 import ./branches
-import ./forecast { Estimate }
 import ./orders
+import ./outlook { Estimate }
 import ./progress { Progress }
 import ./tally { Tally }
 import ./wording { cost_range_text, count_text, name_text, size_text, time_range_text, time_text }
