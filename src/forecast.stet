@@ -3,8 +3,9 @@ import ./habits { Habit }
 import ./orders { Order }
 import ./outlook { BlindSpots, Estimate, Outlook }
 import ./pace { Pace, Work }
+import ./process { OpenFile }
 import ./standings { Standing }
-import ./survey { Survey }
+import ./survey { FileId, Survey }
 import ./tracker { Tracker }
 
 // Measuring a stretch runs through every file, and a much shorter one would be mostly sampling
@@ -18,13 +19,56 @@ data Model { order: Order, habit: Habit }
 // it puts the copy at the start of the current stretch.
 data Timing { pace: Pace, start: Standing }
 
-pub type Forecast { timings: Map<Model, Timing> = Map(), stretch_start: MonotonicTime? = none }
+pub type Forecast {
+  timings: Map<Model, Timing> = Map(),
+  stretch_start: MonotonicTime? = none,
+  guess: FileId? = none,  // the tracker's, which the timings rest on until there's a sighting
+  in_new_file: (FileId, MonotonicTime)? = none,  // if the last sample found the copy in one
+}
 
 pub fn Forecast.new() -> Forecast { Forecast {} }
 
-// Call it right after a new file or offset is seen, when the work done is known exactly. At other
-// times an offset may lag by gigabytes, which would pass for a cost per file.
-pub fn Forecast.note_movement(edit self, tracker: Tracker, tree: Survey, now: MonotonicTime) {
+// Takes each sample once the tracker has. `has_moved` says that it shows another file or offset.
+pub fn Forecast.observe(
+  edit self,
+  tracker: Tracker,
+  tree: Survey,
+  sampled: [OpenFile],
+  has_moved: Bool,
+  now: MonotonicTime,
+) {
+  // What was timed until the first sighting may not have been the copy.
+  if @guess != tracker.guess { self = Forecast { guess: tracker.guess } }
+
+  if new_file_open(tracker, tree, sampled) is some(file) { return @leave_out_time_in(file, now) }
+  @in_new_file = none
+
+  // Only right after a movement is the work done known exactly. At other times an offset may lag by
+  // gigabytes, which would pass for a cost per file.
+  if has_moved { @begin_stretch_if_due(tracker, tree, now) }
+}
+
+// The file at the copy's position, if it's new and the sample has it.
+fn new_file_open(tracker: Tracker, tree: Survey, sampled: [OpenFile]) -> FileId? {
+  file = (try tracker.position()).file
+  if tracker.is_new[file] and sampled.any(open => tree.find(open.path) == file) {
+    file
+  } else {
+    none
+  }
+}
+
+// The work on a new file is never counted, so the time between two samples that have it is taken
+// out of the current stretch.
+fn Forecast.leave_out_time_in(edit self, new_file: FileId, now: MonotonicTime) {
+  if @in_new_file is some((file, since)) and file == new_file {
+    @stretch_start = @stretch_start.map(start => start + (now - since))
+  }
+
+  @in_new_file = (new_file, now)
+}
+
+fn Forecast.begin_stretch_if_due(edit self, tracker: Tracker, tree: Survey, now: MonotonicTime) {
   if tracker.sightings == 0 and tracker.guess is none { return }
   if @stretch_start is some(start) and now - start < shortest_stretch { return }
 
@@ -33,11 +77,6 @@ pub fn Forecast.note_movement(edit self, tracker: Tracker, tree: Survey, now: Mo
   })
 
   @stretch_start = now
-}
-
-// Takes time that went on a new file out of the current stretch, since that work is never counted.
-pub fn Forecast.leave_out(edit self, time: Duration) {
-  @stretch_start = @stretch_start.map(start => start + time)
 }
 
 fn models(tracker: Tracker, tree: Survey) -> List<(Model, Standing)> {

@@ -4,15 +4,14 @@ import ./inference { Status }
 import ./outlook { Estimate }
 import ./process { Sample }
 import ./strays { Strays }
-import ./survey { FileId, Survey }
+import ./survey { Survey }
 import ./tally { Tally }
 import ./tracker { Tracker }
 
 pub type Progress {
   pub readonly tree: Survey,
   pub readonly tracker: Tracker,
-  moved_at: MonotonicTime? = none,  // the first sample, or the last with a new file or offset
-  in_new_file: (FileId, MonotonicTime)? = none,  // if the last sample found the copy in one
+  moved_at: MonotonicTime? = none,  // the first sample, or the last with another file or offset
   pub readonly is_partly_hidden: Bool = false,
   pub readonly strays: Strays = Strays.new(),
   forecast: Forecast = Forecast.new(),
@@ -43,31 +42,14 @@ pub fn Progress.observe(edit self, sample: Sample, now: MonotonicTime) {
       == ((old @tracker.is_new)[file] or tracker.shows_new(@tree, sample.files, file))
   }
 
-  (before, guess) = (@tracker.current, @tracker.guess)
+  before = @tracker.current
   @tracker.observe(@tree, sample.files)
-
-  // What was timed until the first sighting may not have been the copy.
-  if @tracker.guess != guess { @forecast = Forecast.new() }
-  new_file = @new_file_open(sample)
-  if @in_new_file is some((file, since)) and new_file == file { @forecast.leave_out(now - since) }
-  @in_new_file = new_file.map(file => (file, now))
-  if @moved_at is none or @tracker.current != before {
-    if new_file is none { @forecast.note_movement(@tracker, @tree, now) }
-    @moved_at = now
-  }
+  has_moved = @moved_at is none or @tracker.current != before
+  if has_moved { @moved_at = now }
+  @forecast.observe(@tracker, @tree, sample.files, has_moved, now)
 
   @is_partly_hidden = sample.is_partial
   if @tree.selection is some(part) { @strays.observe(part, sample.files) }
-}
-
-// The file at the copy's position, if it's new and the sample has it.
-fn Progress.new_file_open(self, sample: Sample) -> FileId? {
-  file = (try @tracker.position()).file
-  if @tracker.is_new[file] and sample.files.any(open => @tree.find(open.path) == file) {
-    file
-  } else {
-    none
-  }
 }
 
 // How long the copy has been watched without moving.
