@@ -1,16 +1,17 @@
 import ./orders
-import ./survey { Contents, Entry, Identity }
+import ./storage { Identity }
+import ./survey { Contents, Entry }
 import ./trees { entry_of, path_text, tree_with_contents }
 
 // The copy goes as listed. y and x are one file, and the other name of z is outside the source.
 fn skipped(habit: Habit) -> Text {
-  linked = Contents { size: 100, holes: 30, link_id: Identity { disk: 1, inode: 5 } }
+  hard_linked = Contents { size: 100, holes: 30, hard_link_id: Identity { disk: 1, inode: 5 } }
   tree = tree_with_contents([
     ("plain", Contents { size: 100 }),
     ("sparse", Contents { size: 100, holes: 90 }),
-    ("y", linked),
-    ("x", linked),
-    ("z", Contents { size: 100, link_id: Identity { disk: 2, inode: 5 } }),
+    ("y", hard_linked),
+    ("x", hard_linked),
+    ("z", Contents { size: 100, hard_link_id: Identity { disk: 2, inode: 5 } }),
   ])
 
   skipped_in(tree, habit)
@@ -28,7 +29,7 @@ fn skipped_in(tree: Survey, habit: Habit) -> Text {
 test skipped {
   :reads_all  => ""
   :holes      => "sparse:90 x:30 y:30"
-  :links      => "x:100"
+  :hard_links => "x:100"
   :both       => "sparse:90 x:100 y:30"
   :repeats    => "x:100"
   :everything => "sparse:90 x:100 y:30"
@@ -36,9 +37,9 @@ test skipped {
 
 // The copy goes as listed. The link `to_sparse` comes before its target, and `to_hard` leads to a
 // file with two names.
-fn skipped_through_links(habit: Habit) -> Text {
+fn skipped_through_symlinks(habit: Habit) -> Text {
   sparse = Contents { size: 100, holes: 90 }
-  hard = Contents { size: 100, link_id: Identity { disk: 1, inode: 2 } }
+  hard = Contents { size: 100, hard_link_id: Identity { disk: 1, inode: 2 } }
   tree = Survey.new(_ => [
     Entry { ..entry_of("to_sparse", 1, :file(sparse)), is_followed: true },
     entry_of("sparse", 1, :file(sparse)),
@@ -51,10 +52,10 @@ fn skipped_through_links(habit: Habit) -> Text {
   skipped_in(tree, habit)
 }
 
-test skipped_through_links {
+test skipped_through_symlinks {
   :reads_all  => ""
   :holes      => "sparse:90 to_sparse:90"
-  :links      => "hard_too:100 to_hard:100"
+  :hard_links => "hard_too:100 to_hard:100"
   :both       => "hard_too:100 sparse:90 to_hard:100 to_sparse:90"
   :repeats    => "hard_too:100 sparse:100 to_hard:100"
   :everything => "hard_too:100 sparse:100 to_hard:100 to_sparse:90"

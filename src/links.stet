@@ -3,7 +3,7 @@ import file_details
 import io
 import system
 import unix { Metadata }
-import ./survey { Identity }
+import ./storage { Identity }
 
 // A name is at `rest` below `base`, which is the real path of the source, or of where the last
 // link on the way led. So only the last name of `rest` can be a link, however long it is.

@@ -3,7 +3,8 @@
 import ./orders
 import ./pace { Span }
 import ./process { OpenFile, sample_interval }
-import ./survey { Contents, Entry, FileId, Identity }
+import ./storage { Identity }
+import ./survey { Contents, Entry, FileId }
 import ./trees { entry_of, id_of, tree_with_contents, tree_with_sizes }
 
 fn cost_of(size: Int, per_file: Duration) -> Duration { per_file + size / 100 * 1us }
@@ -124,32 +125,32 @@ test "the range holds the true time left, whatever the files and their cost" (
   check_range(batches, cost, Int(attach_second) % 4 * 1s, shows_offsets)
 }
 
-// A sparse file ends in a hole of nine times its data. A linked one has four more names.
-data Storage { is_sparse: Bool, is_linked: Bool }
-type StoredBatches = List<(Batch, Storage)> where 1 <= it.size <= 3
+// A sparse file ends in a hole of nine times its data. A hard-linked one has four more names.
+data Layout { is_sparse: Bool, is_hard_linked: Bool }
+type StoredBatches = List<(Batch, Layout)> where 1 <= it.size <= 3
 
 test "the range holds the true time left, whichever holes and links the copy skips" (
   batches: StoredBatches,
   skips_holes: Bool,
-  skips_links: Bool,
+  skips_hard_links: Bool,
   attach_second: u8,
 ) {
   var files = List<(Text, Contents)>(), read_sizes = List<(Text, Int)>()
   for snapshot in 0..5 {
-    for number, (batch, storage) in batches {
-      if snapshot > 0 and not storage.is_linked { continue }
-      holes = if storage.is_sparse { 9 * batch.size } else { 0 }
+    for number, (batch, layout) in batches {
+      if snapshot > 0 and not layout.is_hard_linked { continue }
+      holes = if layout.is_sparse { 9 * batch.size } else { 0 }
       for n in 0..batch.count {
-        link_id: Identity? = if storage.is_linked {
+        hard_link_id: Identity? = if layout.is_hard_linked {
           Identity { disk: number, inode: n }
         } else {
           none
         }
 
         path = "{snapshot}/{number}/{n}"
-        files.push((path, Contents { size: batch.size + holes, holes, link_id }))
+        files.push((path, Contents { size: batch.size + holes, holes, hard_link_id }))
         read_size = batch.size + if skips_holes { 0 } else { holes }
-        read_sizes.push((path, if skips_links and snapshot > 0 { 0 } else { read_size }))
+        read_sizes.push((path, if skips_hard_links and snapshot > 0 { 0 } else { read_size }))
       }
     }
   }

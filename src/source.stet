@@ -105,7 +105,7 @@ fn Surveyor.entries_of(edit self, folder: io.Folder, prefix: Str) -> List<Entry>
     }
   }
 
-  @note_links(entries, prefix)
+  @note_symlinks(entries, prefix)
   entries
 }
 
@@ -136,7 +136,7 @@ fn Surveyor.selected_entry(
 }
 
 // Tells the selection which of the source's files the copy takes by way of these entries.
-fn Surveyor.note_links(edit self, entries: [Entry], prefix: Str) {
+fn Surveyor.note_symlinks(edit self, entries: [Entry], prefix: Str) {
   edit part = @selection else return
   walked = @trail else return
   for entry in entries {
@@ -189,6 +189,6 @@ fn contents_of(details: Metadata) -> Contents {
   Contents {
     size: details.size,
     holes: if has_holes { details.size - details.blocks * block_bytes } else { 0 },
-    link_id: if details.links > 1 { identity_of(details) } else { none },
+    hard_link_id: if details.links > 1 { identity_of(details) } else { none },
   }
 }

@@ -1,11 +1,12 @@
 // What the source folder held when the tool attached. Names are bytes, as Linux keeps them.
 import ./selection { Selection }
+import ./storage { Identity, Skippable, Storage }
 
 // A file's position in `Survey.files`. The files below any one folder have consecutive ids.
 pub type FileId = Size
 
-// One name in a folder's listing. Anything that isn't a folder counts as a file. A link that's
-// followed keeps its own name and inode, and has its target's kind and identity.
+// One name in a folder's listing. Anything that isn't a folder counts as a file. A symbolic link
+// that's followed keeps its own name and inode, and has its target's kind and identity.
 pub data Entry {
   name: List<u8>,
   inode: Int,
@@ -17,17 +18,15 @@ pub data Entry {
 // A mount is a folder that's on another disk than its parent. An unreadable name may be anything.
 pub type Kind = file(Contents) | folder | mount | unreadable | left_out(is_folder: Bool)
 
-// `holes` is how many of the bytes take no room on the disk. A file that has other names has a
-// `link_id`, which they share.
+// `holes` is how many of the bytes take no room on the disk. The names of a hard-linked file
+// share a `hard_link_id`.
 pub data Contents {
   size: Int,
   holes: Int = 0,
-  link_id: Identity? = none,
+  hard_link_id: Identity? = none,
   is_new: Bool = false,
   is_symlink: Bool = false,
 }
-
-pub data Identity { disk: Int, inode: Int }
 
 // What a copy could sort an entry by. `listed_at` is its position in its folder's listing.
 pub data Label { name: List<u8>, inode: Int, listed_at: Size }
@@ -74,10 +73,6 @@ spec fn fill(folders: [Folder], start: Int, end: Int) -> Bool {
     }
 }
 
-// A file that has holes, or several names in the survey. Those are hard links, unless it's a
-// repeat: a file with one name on the disk, which followed links lead to.
-pub data Skippable { names: List<FileId>, holes: Int, is_repeat: Bool = false }
-
 pub type Survey {
   pub readonly top: Folder,
   pub readonly files: List<Label>,
@@ -105,76 +100,36 @@ pub TooManyBytes is Shown {
   fn text(self) -> LogLine { "the files add up to more than 8 EiB" }
 }
 
+// The files that the walk has come to so far.
 type Found {
   files: List<Label> = [],
   sizes: List<Int> = [],
   is_new: List<Bool> = [],
   is_symlink: List<Bool> = [],
   total_bytes: Int = 0,
-  sparse: List<Skippable> = [],
-  linked: Map<Identity, Skippable> = Map(),
-  identities: List<Identity> = [],                    // by file
-  subfolders: List<(Identity, FileId, FileId)> = [],  // each one's `first_file` and `files_end`
-  link_targets: Set<Identity> = Set(),
+  storage: Storage = Storage.new(),
 }
   claim @is_new.size == @files.size and @is_symlink.size == @files.size
+  claim @storage.identities.size == @files.size
 
 // `list` is given a folder's path below the top, which is empty for the top itself. It returns the
 // entries in the system's order, or none if the folder can't be read.
 pub fn Survey.new(list: fn([u8]) -> List<Entry>?) -> Survey {
   var found = Found {}
   top = found.add_folder("", Label { name: [], inode: 0, listed_at: 0 }, false, list)
-  is_unsightable = found.reached_by_links()
-  found.gather_repeats(is_unsightable)
-  Found { files, sizes, is_new, is_symlink, total_bytes, sparse, linked, .. } = take found
-  skippable = sparse + linked.filter_map((_, file) => {
-    if file.names.size > 1 or file.holes > 0 { file } else { none }
-  })
-
+  Found { files, sizes, is_new, is_symlink, total_bytes, storage } = take found
+  is_unsightable = storage.reached_by_symlinks()
+  skippable = storage.skippable(is_unsightable)
   Survey { top, files, sizes, total_bytes, skippable, is_unsightable, is_new, is_symlink }
-}
-
-// A folder is listed once under each of its names, and a file may be new in any of those listings.
-fn Found.reached_by_links(self) -> List<Bool> {
-  var reached = copy @link_targets
-  for (identity, first_file, files_end) in @subfolders {
-    if @link_targets.has(identity) { reached.extend(@identities[first_file..files_end]) }
-  }
-
-  List.filled_by(@files.size, file => reached.has(@identities[file]))
-}
-
-// Adds the repeats to `linked`, and takes them out of `sparse`, which has each name by itself.
-fn Found.gather_repeats(edit self, is_reached: [Bool]) {
-  for file, identity in @identities {
-    if not is_reached[file] { continue }
-    edit same = @linked.get_or_insert(identity, Skippable { names: [], holes: 0, is_repeat: true })
-    if same.is_repeat { same.names.push(file) }
-  }
-
-  for each in replace(edit @sparse, []) {
-    if edit @linked.get(@identities[each.names[0]]) is some(same) and same.is_repeat {
-      same.holes = each.holes
-    } else {
-      @sparse.push(each)
-    }
-  }
 }
 
 fn Found.add_file(edit self, take label: Label, contents: Contents, identity: Identity) {
   @total_bytes = @total_bytes.checked_add(contents.size) else fail TooManyBytes {}
-  if contents.link_id is some(id) {
-    @linked.get_or_insert(id, Skippable { names: [], holes: contents.holes }).names
-      .push(@files.size)
-  } else if contents.holes > 0 {
-    @sparse.push(Skippable { names: [@files.size], holes: contents.holes })
-  }
-
   @files.push(label)
   @sizes.push(contents.size)
   @is_new.push(contents.is_new)
   @is_symlink.push(contents.is_symlink)
-  @identities.push(identity)
+  @storage.add_file(identity, contents)
 }
 
 fn Found.add_folder(
@@ -192,7 +147,7 @@ fn Found.add_folder(
   var unreadable_names = if listing is none { 1 } else { 0 }
   var entries = List<(Label, Kind, Identity)>()
   for listed_at, entry in listing else [] {
-    if entry.is_followed { @link_targets.add(entry.identity) }
+    if entry.is_followed { @storage.add_symlink_target(entry.identity) }
     entries.push(
       (Label { name: entry.name, inode: entry.inode, listed_at }, entry.kind, entry.identity)
     )
@@ -228,7 +183,7 @@ fn Found.add_folder(
     unreadable_names += subfolder.unreadable_names
     left_out.folders += subfolder.left_out.folders
     left_out.files += subfolder.left_out.files
-    @subfolders.push((identity, subfolder.first_file, subfolder.files_end))
+    @storage.add_folder(identity, subfolder.first_file, subfolder.files_end)
     subfolders.push(subfolder)
   }
 

@@ -1,5 +1,6 @@
 // Builds surveys for tests.
-import ./survey { Contents, Entry, FileId, Identity, Kind, Survey }
+import ./storage { Identity }
+import ./survey { Contents, Entry, FileId, Kind, Survey }
 
 // A folder lists its names in the order that the paths first mention them. Inode numbers run the
 // other way. A folder named "locked" can't be read. Each that's named `mounted` is the top of a
