@@ -105,7 +105,7 @@ fn main() -> u8 {
     attached = process.attach(options.pid)
     real_path = system.raw_name_bytes(io.real_path(options.source.path()))
     surveyed =
-      source.survey_folder(options.source.path(), options.follows_links, selection, attached.began)
+      source.survey_folder(options.source.path(), options.follows_links, selection, attached.cutoff)
     (attached, real_path, surveyed)
   } catch e {
     return io.report(2, "copywatch: {e}")

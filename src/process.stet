@@ -4,6 +4,7 @@ import file_details
 import io
 import system { FileTime }
 import unix { Metadata }
+import ./cutoff { Cutoff }
 
 pub const sample_interval = 10ms
 
@@ -15,13 +16,12 @@ pub data Watched {
   pid: Pid,
   name: Text,
   started: Int,
-  began: FileTime,  // whatever has changed since the process began has at least this time of change
+  cutoff: Cutoff,
   attached_at: FileTime,
   scripts: Set<List<u8>> = Set(),
 }
 
-// `path` is below the source folder, and `offset` is how far the file has been read. It's new if it
-// and its folder have both changed since the process began.
+// `path` is below the source folder, and `offset` is how far the file has been read.
 pub data OpenFile { path: List<u8>, offset: Int, is_new: Bool = false }
 
 // `is_partial` means that one of the processes wouldn't show its files to this user.
@@ -44,7 +44,7 @@ pub fn attach(pid: Pid) -> Watched {
     pid,
     name: stat.name,
     started: stat.started,
-    began: time_of_start(stat.started),
+    cutoff: Cutoff { time: time_of_start(stat.started) },
     attached_at: FileTime.of(Clock.now()),
   }
 
@@ -101,9 +101,11 @@ fn Watched.examined(self, open: OpenFile, prefix: [u8]) -> OpenFile? {
   real_path = concat([prefix, open.path])
   file = try metadata_at(real_path)
   if file.kind == :folder { return none }
-  is_new = file.changed >= @began
-    and (try metadata_at(concat([real_path.cut_last('/').0, "/"]))).changed >= @began
-  OpenFile { ..open, is_new }
+
+  // Most files are unchanged, and then there's no need to look at the folder.
+  if not @cutoff.is_reached_by(file.changed) { return open }
+  folder = try metadata_at(concat([real_path.cut_last('/').0, "/"]))
+  OpenFile { ..open, is_new: @cutoff.is_new(file.changed, folder.changed) }
 }
 
 fn metadata_at(real_path: [u8]) -> Metadata? {

@@ -3,6 +3,7 @@ import file_details
 import io
 import system { FileTime }
 import unix { FileInfo, Metadata }
+import ./cutoff { Cutoff }
 import ./links { Trail, identity_of }
 import ./selection { PathError, PathFault, Selection }
 import ./survey { Contents, Entry, Survey }
@@ -10,12 +11,12 @@ import ./survey { Contents, Entry, Survey }
 const time_between_notes = 5s
 
 // A file or subfolder that can't be read is logged, and marked in the survey. A long survey logs
-// how far it has got. `began` is when the process did, and without it no file is new.
+// how far it has got. Without a `cutoff`, no file is new.
 pub fn survey_folder(
   path: Path,
   follows_links: Bool = false,
   selection: Selection? = none,
-  began: FileTime? = none,
+  cutoff: Cutoff? = none,
 ) -> Survey {
   top = io.Folder.open_to_read(path)
   if selection is some(part) {
@@ -27,7 +28,7 @@ pub fn survey_folder(
   var surveyor = Surveyor {
     trail: if follows_links { Trail.new(path) } else { none },
     selection,
-    began,
+    cutoff,
   }
 
   top_entries = surveyor.entries_of(top, "")
@@ -76,11 +77,11 @@ fn fault_of(top: io.Folder, path: Str) -> PathFault? {
 
 fn log_unreadable(reason: io.Error) { Log.line("copywatch: left out of the survey: {reason}") }
 
-type Surveyor { trail: Trail?, selection: Selection?, began: FileTime? }
+type Surveyor { trail: Trail?, selection: Selection?, cutoff: Cutoff? }
 
-fn Surveyor.has_changed(self, details: Metadata) -> Bool {
-  @began is some(time) and details.changed >= time
-}
+// A name whose folder has yet to be looked at. `changed` is its own time of change, even if it's a
+// followed link.
+data Examined { entry: Entry, changed: FileTime? = none }
 
 // `io.list` sorts its names, which would lose the order that many copies follow. `prefix` is how
 // the names' paths below the source begin.
@@ -91,22 +92,32 @@ fn Surveyor.entries_of(edit self, folder: io.Folder, prefix: Str) -> List<Entry>
   }
 
   disk = file_details.metadata_of(folder).device
-  var entries = listing.filter_map(listed => {
+  examined = listing.filter_map(listed => {
     @selected_entry(folder, disk, listed, prefix) catch e {
       log_unreadable(e)
-      Entry { name: listed.name, inode: 0, kind: :unreadable }
+      Examined { entry: Entry { name: listed.name, inode: 0, kind: :unreadable } }
     }
   })
 
   // The folder comes last, since a file may be replaced while the others are examined.
-  if not @has_changed(file_details.metadata_of(folder)) {
-    for edit entry in entries {
-      if edit entry.kind is :file(contents) { contents.is_new = false }
-    }
-  }
+  folder_changed = file_details.metadata_of(folder).changed
+  var entries = List<Entry>()
+  entries.reserve(examined.size)
+  for each in take examined { entries.push(@judged(each, folder_changed)) }
 
   @note_symlinks(entries, prefix)
   entries
+}
+
+fn Surveyor.judged(self, take examined: Examined, folder_changed: FileTime) -> Entry {
+  var entry = take examined.entry
+  if edit entry.kind is :file(contents)
+      and examined.changed is some(changed)
+      and @cutoff is some(cutoff) {
+    contents.is_new = cutoff.is_new(changed, folder_changed)
+  }
+
+  entry
 }
 
 fn Surveyor.selected_entry(
@@ -115,7 +126,7 @@ fn Surveyor.selected_entry(
   disk: Int,
   listed: unix.Entry,
   prefix: Str,
-) -> Entry? {
+) -> Examined? {
   part = @selection else return @entry_in(folder, disk, listed, 0)
   path = "{prefix}{listed.text()}"
   start_depth = part.start_depth(path)
@@ -127,9 +138,9 @@ fn Surveyor.selected_entry(
     none
   }
 
-  is_folder = listed.kind == :folder or examined?.kind is some(:folder | :mount)
+  is_folder = listed.kind == :folder or examined?.entry.kind is some(:folder | :mount)
   if part.leaves_out(path, is_folder) {
-    return Entry { name: listed.name, inode: 0, kind: :left_out(is_folder) }
+    return Examined { entry: Entry { name: listed.name, inode: 0, kind: :left_out(is_folder) } }
   }
 
   examined else @entry_in(folder, disk, listed, start_depth)
@@ -148,15 +159,14 @@ fn Surveyor.note_symlinks(edit self, entries: [Entry], prefix: Str) {
   }
 }
 
-// Returns none for a name that has been removed since the listing. A file that has changed is
-// called new, until its folder has been looked at.
+// Returns none for a name that has been removed since the listing.
 fn Surveyor.entry_in(
   self,
   folder: io.Folder,
   disk: Int,
   listed: unix.Entry,
   start_depth: Size,
-) -> Entry? {
+) -> Examined? {
   own = try file_details.metadata_in(folder, listed.text())
   target = if own.kind == :link and @trail is some(walked) {
     walked.target_of(listed.text(), start_depth)
@@ -169,16 +179,18 @@ fn Surveyor.entry_in(
   is_symlink = own.kind == :link and @trail is none
   kind: survey.Kind = match details.kind {
     :folder => if own.device == disk or target is not none { :folder } else { :mount }
-    else => :file(Contents { ..contents_of(details), is_new: @has_changed(own), is_symlink })
+    else => :file(Contents { ..contents_of(details), is_symlink })
   }
 
-  Entry {
+  entry = Entry {
     name: listed.name,
     inode: own.inode,
     kind,
     identity: identity_of(details),
     is_followed: target is not none,
   }
+
+  Examined { entry, changed: own.changed }
 }
 
 const block_bytes = 512

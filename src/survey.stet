@@ -82,9 +82,7 @@ pub type Survey {
   // By file, whether a followed link leads to it or to a folder above it, under any of its names.
   // /proc doesn't tell which name such a file was opened by.
   pub readonly is_unsightable: List<Bool>,
-  // By file, whether it and its folder have both changed since the process began. It may have been
-  // replaced, and then the copy goes by an inode or a place in the listing that it no longer has.
-  pub readonly is_new: List<Bool>,
+  pub readonly is_new: List<Bool>,  // by file, as src/cutoff judges it
   // By file, whether it's a symbolic link. None is marked in a survey that follows links.
   pub readonly is_symlink: List<Bool>,
   pub selection: Selection? = none,  // what it was taken with, if any option asked for a part
