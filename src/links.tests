@@ -193,7 +193,7 @@ test "a link is left out by its own path, and no file that a kept one leads to i
     progress.observe(Sample {}, Clock.monotonic())
     progress.observe(sample, Clock.monotonic())
     is_taken = kept.any(each => each.opens == visit.opens)
-    expect progress.strays.first == if is_taken { none } else { sample.files.first()?.path }
+    expect progress.stray == if is_taken { none } else { sample.files.first()?.path }
 
     // Only its real name may be sighted, and only if no kept link leads to it as well.
     by_link = kept.any(each => each.opens == visit.opens and each.is_by_link)

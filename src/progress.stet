@@ -3,7 +3,7 @@ import ./forecast { Forecast }
 import ./inference { Status }
 import ./outlook { Estimate }
 import ./process { Sample }
-import ./strays { Strays }
+import ./strays
 import ./survey { Survey }
 import ./tally { Tally }
 import ./tracker { Tracker }
@@ -13,7 +13,7 @@ pub type Progress {
   pub readonly tracker: Tracker,
   moved_at: MonotonicTime? = none,  // the first sample, or the last with another file or offset
   pub readonly is_partly_hidden: Bool = false,
-  pub readonly strays: Strays = Strays.new(),
+  pub readonly stray: List<u8>? = none,  // the first left-out file that the copy opened
   forecast: Forecast = Forecast.new(),
 }
   claim @tracker.inference.seen.size == @tree.files.size
@@ -30,10 +30,17 @@ pub fn Progress.new(take tree: Survey) -> Progress {
 }
 
 pub fn Progress.observe(edit self, sample: Sample, now: MonotonicTime) {
-  // No sample's left-out file goes unnoted.
-  claim if @tree.selection is some(part) and old @strays.first is none {
-    (@strays.first is not none)
-      == any open in sample.files { (old @strays).is_stray(part, open.path) }
+  // A left-out file is noted as soon as a later sample than the first has one, and for good.
+  claim old @stray is none or @stray == old @stray
+  claim if old @stray is none and @tree.selection is some(part) {
+    match old @tracker.first_sample {
+      none => @stray is none
+      some(first) => if @stray is some(path) {
+        strays.is_stray(part, first, path) and any open in sample.files { open.path == path }
+      } else {
+        every open in sample.files { not strays.is_stray(part, first, open.path) }
+      }
+    }
   }
 
   // No file that the survey or a sample has found new is overlooked.
@@ -42,14 +49,16 @@ pub fn Progress.observe(edit self, sample: Sample, now: MonotonicTime) {
       == ((old @tracker.is_new)[file] or tracker.shows_new(@tree, sample.files, file))
   }
 
+  @is_partly_hidden = sample.is_partial
+  if @stray is none and @tree.selection is some(part) and @tracker.first_sample is some(first) {
+    @stray = strays.find(part, first, sample.files)
+  }
+
   before = @tracker.current
   @tracker.observe(@tree, sample.files)
   has_moved = @moved_at is none or @tracker.current != before
   if has_moved { @moved_at = now }
   @forecast.observe(@tracker, @tree, sample.files, has_moved, now)
-
-  @is_partly_hidden = sample.is_partial
-  if @tree.selection is some(part) { @strays.observe(part, sample.files) }
 }
 
 // How long the copy has been watched without moving.

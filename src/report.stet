@@ -136,7 +136,7 @@ fn warnings(progress: Progress, phase: Phase, now: MonotonicTime) -> List<Text> 
     found.push("{count_text(new_files, "file")} {verb} newer than the process, and won't be passed")
   }
 
-  if progress.strays.first is some(path) {
+  if progress.stray is some(path) {
     found.push("the copy opened {name_text(path)}, which is left out")
   }
 

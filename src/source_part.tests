@@ -166,9 +166,9 @@ test "opening a left-out file changes no count, and just such a file is warned o
     progress.observe(Sample {}, Clock.monotonic())
     progress.observe(Sample { files: [OpenFile { path, offset: 0 }] }, Clock.monotonic())
     if world.cut_of(file) is none {
-      expect progress.strays.first is none and progress.tracker.sightings == 1
+      expect progress.stray is none and progress.tracker.sightings == 1
     } else {
-      expect progress.strays.first == path and progress.tracker.sightings == 0
+      expect progress.stray == path and progress.tracker.sightings == 0
       expect progress.census().1.unknown == tree.files.size
     }
   }

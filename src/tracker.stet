@@ -9,10 +9,23 @@ import ./survey { FileId, Survey }
 // A surveyed file that's open, and how many of its surveyed bytes have been read.
 pub data Reading { file: FileId, offset: Int }
 
+// What the process had open when the tool attached. Any of it may have been so for hours, as a
+// script or a list of names is, and is read further and closed just as the copy's own file is. So
+// it's never a sighting or a stray. `files` has the ids of those `paths` that could otherwise be
+// sighted.
+pub data FirstSample { paths: Set<List<u8>>, files: Set<FileId> }
+
+spec fn FirstSample.is_of(self, tree: Survey, sampled: [OpenFile]) -> Bool {
+  (every path: List<u8> {
+    @paths.has(path) == any open in sampled { open.path == path }
+  }) and every file in 0..tree.files.size { @files.has(file) == shows(tree, sampled, file) }
+}
+
 pub type Tracker {
   pub readonly inference: Inference,
   // By file, whether the survey or any sample has found it new. Its turn can't be known.
   pub readonly is_new: List<Bool>,
+  pub readonly first_sample: FirstSample? = none,
   // The files of the latest sample that had any, after those of `newest` that it lacked.
   pub readonly current: List<Reading> = [],
   pub readonly sightings: Int = 0,
@@ -22,13 +35,12 @@ pub type Tracker {
   // The files that were sighted last, or until then those of the first sample. A copy that dies in
   // the middle of a file closes it too, so they stay current until another is sighted.
   newest: List<FileId> = [],
-  detour: FileId? = none,            // the last new file to be opened since then
-  found_open: List<FileId>? = none,  // what the first sample found, or none before that sample
+  detour: FileId? = none,  // the last new file to be opened since then
 }
   claim @is_new.size == @inference.seen.size
   claim every reading in @current { reading.file < @inference.seen.size }
   claim every file in @newest { has_file(@current, file) }
-  claim if @found_open is none { @current.is_empty() }
+  claim if @first_sample is none { @current.is_empty() }
 
 pub spec fn has_file(open: [Reading], file: Int) -> Bool {
   any reading in open { reading.file == file }
@@ -47,15 +59,11 @@ pub spec fn shows_new(tree: Survey, sampled: [OpenFile], file: Int) -> Bool {
   }
 }
 
-spec fn Tracker.was_found_open(self, file: FileId) -> Bool {
-  @found_open is some(files) and files.has(file)
-}
-
 // The sample has this file newly open, the first sample didn't have it, and it isn't new.
 spec fn Tracker.sights(self, tree: Survey, sampled: [OpenFile], file: FileId) -> Bool {
   shows(tree, sampled, file)
-    and @found_open is not none
-    and not @was_found_open(file)
+    and @first_sample is some(first)
+    and not first.files.has(file)
     and not has_file(@current, file)
     and not (@is_new[file] or shows_new(tree, sampled, file))
 }
@@ -103,33 +111,33 @@ pub fn Tracker.observe(edit self, tree: Survey, sampled: [OpenFile]) {
     has_file(before.current, reading.file) or shows(tree, sampled, reading.file)
   }
 
-  claim before.found_open is none
+  claim before.first_sample is none
     or @newest == before.newest
     or any file in 0..file_count { before.sights(tree, sampled, file) }
 
-  claim @found_open is not none
-  claim every file in 0..file_count {
-    @was_found_open(file)
-      == if before.found_open is none {
-        shows(tree, sampled, file)
-      } else {
-        before.was_found_open(file)
-      }
+  // The first sample is remembered for good.
+  claim if before.first_sample is none {
+    @first_sample is some(first) and first.is_of(tree, sampled)
+  } else {
+    @first_sample == before.first_sample
   }
 
   @note_new(tree, sampled)
   open = readings(tree, sampled)
   files = open.map(reading => reading.file)
-  found_open = @found_open else {
-    (@found_open, @newest, @current) = (files, files, open)
+  first = @first_sample else {
+    @first_sample = FirstSample {
+      paths: Set.of(sampled.map(each => each.path)),
+      files: Set.of(files),
+    }
+
+    (@newest, @current) = (files, open)
     return
   }
 
   if open.is_empty() { return }
 
-  // A file that was already open may have been so for hours, as a script or a list of names is.
-  // Those are read further and closed just as the copy's own file is, so it's never a sighting.
-  opened = files.filter(file => not found_open.has(file) and offset_in(@current, file) is none)
+  opened = files.filter(file => not first.files.has(file) and offset_in(@current, file) is none)
   sighted = opened.filter(file => not @is_new[file])
 
   // Without this step, the claim about dropped orders takes a long search.

@@ -63,10 +63,8 @@ pub fn only_what_is_behind_is_passed(tree: Survey, truth: Route, looks: [Look]) 
   progress.observe(looks[0].sample, looks[0].now)
   for at in 1..looks.size {
     invariant progress.tracker.trails(truth, looks[at - 1].position)
-    invariant progress.tracker.found_open is not none
-    invariant every file in 0..tree.files.size {
-      progress.tracker.was_found_open(file) == shows(tree, looks[0].sample.files, file)
-    }
+    invariant progress.tracker.first_sample is some(first)
+      and first.is_of(tree, looks[0].sample.files)
 
     progress.observe(looks[at].sample, looks[at].now)
   }
