@@ -38,7 +38,7 @@ pub fn Forecast.observe(
   now: MonotonicTime,
 ) {
   // What was timed until the first sighting may not have been the copy.
-  if @guess != tracker.guess { self = Forecast { guess: tracker.guess } }
+  if @guess != tracker.whereabouts.guess { self = Forecast { guess: tracker.whereabouts.guess } }
 
   if new_file_open(tracker, tree, sampled) is some(file) { return @leave_out_time_in(file, now) }
   @in_new_file = none
@@ -69,7 +69,7 @@ fn Forecast.leave_out_time_in(edit self, new_file: FileId, now: MonotonicTime) {
 }
 
 fn Forecast.begin_stretch_if_due(edit self, tracker: Tracker, tree: Survey, now: MonotonicTime) {
-  if tracker.sightings == 0 and tracker.guess is none { return }
+  if tracker.sightings == 0 and tracker.whereabouts.guess is none { return }
   if @stretch_start is some(start) and now - start < shortest_stretch { return }
 
   @timings = Map.of(models(tracker, tree), ((model, start)) => {

@@ -10,14 +10,14 @@ pub const sample_interval = 10ms
 
 pub type Pid = Int where it >= 1
 
-// `started` tells it from a later process that's given the same id. `scripts` has the files that a
-// shell has been seen running, which a child also holds for a moment after it's forked.
 pub data Watched {
   pid: Pid,
   name: Text,
-  started: Int,
+  start_ticks: Int,  // tells it from a later process that's given the same id
   cutoff: Cutoff,
   attached_at: FileTime,
+  // The files that a shell has been seen running, which a child also holds for a moment after it's
+  // forked.
   scripts: Set<List<u8>> = Set(),
 }
 
@@ -43,8 +43,8 @@ pub fn attach(pid: Pid) -> Watched {
   var watched = Watched {
     pid,
     name: stat.name,
-    started: stat.started,
-    cutoff: Cutoff { time: time_of_start(stat.started) },
+    start_ticks: stat.start_ticks,
+    cutoff: cutoff_of(stat.start_ticks),
     attached_at: FileTime.of(Clock.now()),
   }
 
@@ -59,13 +59,13 @@ pub fn attach(pid: Pid) -> Watched {
 
 const tick = 10ms
 
-// `started` is in ticks since the machine's start. It, the uptime and a file's time may each be
-// rounded down by a tick, so this allows for that by being up to three ticks early.
-fn time_of_start(started: Int) -> FileTime {
+// The ticks count from the machine's start. They, the uptime and a file's time may each be rounded
+// down by a tick, so this allows for that by being up to three ticks early.
+fn cutoff_of(start_ticks: Int) -> Cutoff {
   now = Clock.now()
   seconds = io.read("/proc/uptime").cut(' ').0  // It has two decimals, so the last is a tick.
   uptime = seconds.replace(".", "").to_int() else fail io.error("/proc/uptime", :invalid)
-  FileTime.of(now - tick * (uptime - started + 2))
+  Cutoff { time: FileTime.of(now - tick * (uptime - start_ticks + 2)) }
 }
 
 // Returns the files below `folder`, which is a real path, or none if the process has ended. A
@@ -86,7 +86,7 @@ pub fn Watched.sample(edit self, folder: [u8]) -> Sample? {
   }
 
   // This comes last, so that no file of a later process with the same id can get in.
-  if identify(@pid)?.started == @started { sample } else { none }
+  if identify(@pid)?.start_ticks == @start_ticks { sample } else { none }
 }
 
 fn Watched.open_files(edit self, pid: Pid, prefix: [u8]) -> List<OpenFile> {
@@ -233,7 +233,7 @@ fn stat_of(pid: Pid) -> ProcessStat? {
   parse_stat(line) else fail io.error("/proc/{pid}/stat", :invalid)
 }
 
-data ProcessStat { name: Text, flags: Int, started: Int }
+data ProcessStat { name: Text, flags: Int, start_ticks: Int }
 
 // The name is in parentheses, and may itself have spaces and parentheses.
 fn parse_stat(line: [u8]) -> ProcessStat? {
@@ -242,7 +242,7 @@ fn parse_stat(line: [u8]) -> ProcessStat? {
   ProcessStat {
     name: name.utf8_lossy(),
     flags: try (try fields.get(6)).to_int(),
-    started: try (try fields.get(19)).to_int(),
+    start_ticks: try (try fields.get(19)).to_int(),
   }
 }
 

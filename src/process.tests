@@ -138,7 +138,7 @@ test "a process has ended if it's gone, exiting or replaced" {
   match each(0..3) {
     0 => io.remove_tree("/proc/7")
     1 => start_process(7, flags: 0x400004)
-    else => start_process(7, started: 501)
+    else => start_process(7, start_ticks: 501)
   }
 
   expect sampled(watched, "/in") == "ended"
@@ -192,6 +192,6 @@ test "the children of a hidden process are still sampled" {
 }
 
 expect parse_stat("7 (a) (b c) R 1 1 1 0 -1 64 0 0 0 0 0 0 0 0 20 0 1 0 500 0\n")
-  == ProcessStat { name: "a) (b c", flags: 64, started: 500 }
+  == ProcessStat { name: "a) (b c", flags: 64, start_ticks: 500 }
 
 expect parse_stat("7 (cp) R 1") is none

@@ -13,7 +13,7 @@ pub data Standing { done: Work = no_work, ahead: Work = no_work, unplaced: Work 
 pub fn measure(candidate: Candidate, tracker: Tracker, tree: Survey) -> List<(Habit, Standing)> {
   ranking = candidate.ranking
   var reach: Reach = copy candidate.reach
-  if tracker.guess is some(file) { reach.add(ranking, file) }
+  if tracker.whereabouts.guess is some(file) { reach.add(ranking, file) }
 
   var in_full = Standing {}
   for file, size in tree.sizes {

@@ -21,25 +21,37 @@ spec fn FirstSample.is_of(self, tree: Survey, sampled: [OpenFile]) -> Bool {
   }) and every file in 0..tree.files.size { @files.has(file) == shows(tree, sampled, file) }
 }
 
+// What shows where the copy is. Each sighting starts it afresh.
+pub data Whereabouts {
+  // Until there's a sighting, the files of the first sample stand in for these. A copy that dies in
+  // the middle of a file closes it too, so they stay current until another is sighted.
+  last_sighted: List<FileId> = [],
+  // Until there's a sighting, the first file to be read further. It may be no part of the copy, so
+  // only the position and the time can rest on it, and never a count.
+  guess: FileId? = none,
+  last_new_file: FileId? = none,  // the last new file to be opened since the last sighting
+}
+
+// The current file that shows it best. Of those sighted together, one that's still open is last.
+fn Whereabouts.best_of(self, current: [Reading]) -> Reading? {
+  guessed = current.first_where(reading => @guess == reading.file)
+  new_file = current.first_where(reading => @last_new_file == reading.file)
+  guessed else new_file else current.last_where(reading => @last_sighted.has(reading.file))
+}
+
 pub type Tracker {
   pub readonly inference: Inference,
   // By file, whether the survey or any sample has found it new. Its turn can't be known.
   pub readonly is_new: List<Bool>,
   pub readonly first_sample: FirstSample? = none,
-  // The files of the latest sample that had any, after those of `newest` that it lacked.
+  // The files of the latest sample that had any, after the last sighted ones that it lacked.
   pub readonly current: List<Reading> = [],
   pub readonly sightings: Int = 0,
-  // Until there's a sighting, the first file to be read further. It may be no part of the copy, so
-  // only the position and the time can rest on it, and never a count.
-  pub readonly guess: FileId? = none,
-  // The files that were sighted last, or until then those of the first sample. A copy that dies in
-  // the middle of a file closes it too, so they stay current until another is sighted.
-  newest: List<FileId> = [],
-  detour: FileId? = none,  // the last new file to be opened since then
+  pub readonly whereabouts: Whereabouts = Whereabouts {},
 }
   claim @is_new.size == @inference.seen.size
   claim every reading in @current { reading.file < @inference.seen.size }
-  claim every file in @newest { has_file(@current, file) }
+  claim every file in @whereabouts.last_sighted { has_file(@current, file) }
   claim if @first_sample is none { @current.is_empty() }
 
 pub spec fn has_file(open: [Reading], file: Int) -> Bool {
@@ -103,7 +115,7 @@ pub fn Tracker.observe(edit self, tree: Survey, sampled: [OpenFile]) {
   }
 
   claim every file in 0..file_count {
-    if before.sights(tree, sampled, file) { @newest.has(file) }
+    if before.sights(tree, sampled, file) { @whereabouts.last_sighted.has(file) }
   }
 
   // No other file becomes current.
@@ -112,7 +124,7 @@ pub fn Tracker.observe(edit self, tree: Survey, sampled: [OpenFile]) {
   }
 
   claim before.first_sample is none
-    or @newest == before.newest
+    or @whereabouts.last_sighted == before.whereabouts.last_sighted
     or any file in 0..file_count { before.sights(tree, sampled, file) }
 
   // The first sample is remembered for good.
@@ -131,7 +143,8 @@ pub fn Tracker.observe(edit self, tree: Survey, sampled: [OpenFile]) {
       files: Set.of(files),
     }
 
-    (@newest, @current) = (files, open)
+    @whereabouts = Whereabouts { last_sighted: files }
+    @current = open
     return
   }
 
@@ -145,22 +158,27 @@ pub fn Tracker.observe(edit self, tree: Survey, sampled: [OpenFile]) {
   if not sighted.is_empty() {
     @inference.sight(sighted)
     @sightings += sighted.size
-    (@newest, @guess, @detour) = (sighted, none, none)
+    @whereabouts = Whereabouts { last_sighted: sighted }
   } else {
-    @detour = opened.last() else @detour
-    if @sightings == 0 and @guess is none {
-      @guess = open.first_where(reading => {
-        not @is_new[reading.file] and reading.offset > (offset_in(@current, reading.file) else 0)
-      })?.file
-    }
+    @whereabouts.last_new_file = opened.last() else @whereabouts.last_new_file
+    if @sightings == 0 and @whereabouts.guess is none { @whereabouts.guess = @read_further(open) }
   }
 
-  closed = @current.filter(reading => @newest.has(reading.file) and not files.has(reading.file))
+  closed = @current.filter(
+    reading => @whereabouts.last_sighted.has(reading.file) and not files.has(reading.file)
+  )
 
   // A sample that races with a close has no offset, which mustn't undo an earlier one.
   @current = closed + open.map(reading => {
     Reading { ..reading, offset: max(reading.offset, offset_in(@current, reading.file) else 0) }
   })
+}
+
+// The first of the open files to have moved on since the last sample, apart from new ones.
+fn Tracker.read_further(self, open: [Reading]) -> FileId? {
+  open.first_where(reading => {
+    not @is_new[reading.file] and reading.offset > (offset_in(@current, reading.file) else 0)
+  })?.file
 }
 
 fn Tracker.note_new(edit self, tree: Survey, sampled: [OpenFile]) {
@@ -203,12 +221,7 @@ fn readings(tree: Survey, sampled: [OpenFile]) -> List<Reading> {
   offsets.map((file, offset) => Reading { file, offset })
 }
 
-// The current file that best shows where the copy is. Of the newest, one that's still open is last.
-pub fn Tracker.position(self) -> Reading? {
-  guessed = @current.first_where(reading => @guess == reading.file)
-  detour = @current.first_where(reading => @detour == reading.file)
-  guessed else detour else @current.last_where(reading => @newest.has(reading.file))
-}
+pub fn Tracker.position(self) -> Reading? { @whereabouts.best_of(@current) }
 
 pub fn Tracker.new_file_count(self) -> Int { @is_new.count(is_new => is_new) }
 

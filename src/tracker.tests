@@ -67,10 +67,11 @@ test marks {
 }
 
 test "a file that was already open and is read further is only a guess at the position" {
-  expect tracked("c@5;c@5").sightings == 0 and tracked("c@5;c@5").guess is none
+  expect tracked("c@5;c@5").sightings == 0 and tracked("c@5;c@5").whereabouts.guess is none
   read_further = tracked("c@5 e;c@6 e;c@7 e")
   expect read_further.sightings == 0 and read_further.position() == Reading { file: 2, offset: 7 }
-  expect tracked("c@5;c@6;d").guess is none and tracked("C@5;C@6").guess is none
+  expect tracked("c@5;c@6;d").whereabouts.guess is none
+    and tracked("C@5;C@6").whereabouts.guess is none
 }
 
 test "a file is sighted once, however many samples have it" {

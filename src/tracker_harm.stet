@@ -39,7 +39,7 @@ spec fn follows(tree: Survey, truth: Route, looks: [Look]) -> Bool {
   }
 }
 
-// The copy's order remains, and it has moved beyond each sighted file but the newest.
+// The copy's order remains, and it has moved beyond each sighted file but the last.
 spec fn Tracker.trails(self, truth: Route, position: Int) -> Bool {
   @inference.has_order(truth.ranking)
     and truth.turns.size == @inference.seen.size
@@ -47,7 +47,7 @@ spec fn Tracker.trails(self, truth: Route, position: Int) -> Bool {
       not @inference.seen[file]
         or (not truth.replaced.has(file)
           and (truth.turns[file] < position
-            or (truth.turns[file] == position and @newest.has(file))))
+            or (truth.turns[file] == position and @whereabouts.last_sighted.has(file))))
     }
 }
 
