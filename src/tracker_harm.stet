@@ -66,6 +66,14 @@ pub fn only_what_is_behind_is_passed(tree: Survey, truth: Route, looks: [Look]) 
     invariant progress.tracker.first_sample is some(first)
       and first.is_of(tree, looks[0].sample.files)
 
+    // The copy has come to each file that this sample sights since the one before.
+    prove every file in 0..tree.files.size {
+      if progress.tracker.sights(tree, looks[at].sample.files, file) {
+        not truth.replaced.has(file)
+          and looks[at - 1].position <= truth.turns[file] <= looks[at].position
+      }
+    }
+
     progress.observe(looks[at].sample, looks[at].now)
   }
 
