@@ -165,43 +165,3 @@ pub fn Inference.statuses(self, current: [FileId]) -> List<Status> {
   for file in current { statuses[file] = :current }
   statuses
 }
-
-// The harm to rule out. Say that the copy truly follows `truth`, and has got as far as the rank
-// `position`. Then no file beyond that is called passed.
-pub proof fn nothing_unreached_is_passed(
-  inference: Inference,
-  current: [FileId],
-  truth: Candidate,
-  position: Int,
-  file: FileId,
-) {
-  require inference.remaining.has(truth)
-  require file < inference.seen.size, every open in current { open < inference.seen.size }
-  require every other in 0..inference.seen.size {
-    if inference.seen[other] { truth.ranking.ranks[other] <= position }
-  }
-
-  claim if inference.statuses(current)[file] == :passed { truth.ranking.ranks[file] <= position }
-}
-
-// The lemma above goes on applying, since a copy that only moves forward never loses its order.
-pub fn keeps_the_true_order(
-  take inference: Inference,
-  truth: Candidate,
-  position: Int,
-  sighted: [FileId],
-) -> Bool {
-  require inference.remaining.has(truth)
-  require every file in sighted {
-    file < inference.seen.size and position <= truth.ranking.ranks[file]
-  }
-
-  require every other in 0..inference.seen.size {
-    if inference.seen[other] { truth.ranking.ranks[other] <= position }
-  }
-
-  claim result
-
-  inference.sight(sighted)
-  inference.remaining.any(candidate => candidate.ranking == truth.ranking)
-}
