@@ -1,4 +1,4 @@
-import ./trees { SmallPath, id_of, path_text, tree_of }
+import ./trees { SmallPath, id_of, path_text, text_of, tree_of }
 
 // The copy goes by path and is at c/2/x, but nothing is known of the files in e.
 fn drawn(columns: Int, max_lines: Int) -> List<Text> {
@@ -85,7 +85,7 @@ fn expected_lines(items: [Placed], folder: Str, position: Str, indent: Str) -> L
 test "each line, at every level, agrees with the paths of the files" (items: List<Item>) {
   var placed = List<Placed>()
   for number, item in items {
-    folder = item.path.map(name => name.text).join("/")
+    folder = text_of(item.path)
     path = if item.status is none { "{folder}/locked/" } else { "{folder}/{number}" }
     placed.push(Placed { path, status: item.status })
   }

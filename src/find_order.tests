@@ -1,7 +1,7 @@
 // These tests compare the known orders with a plain model of find, on folders of its real limits.
 import ./orders { Order, Ranking }
 import ./survey { Contents, Entry, Kind, Survey }
-import ./trees { id_of }
+import ./trees { files_in_turn, id_of, ranking_of }
 
 fn inode_at(listed_at: Int) -> Int { (listed_at + 1) * 77_773 % 200_003 }
 
@@ -88,12 +88,7 @@ fn find_visits(count: Int) -> List<Int> {
   listing = listing_of(count)
   tree = Survey.new(_ => listing)
   order = Order { top: :find, sorting: :find, shape: :depth_first }
-  ranking =
-    orders.rank_known_orders(tree).first_where(each => each.order == order) else panic("it's known")
-  List
-    .filled_by(count, file => file)
-    .sorted_by(file => ranking.ranks[file])
-    .map(file => tree.files[file].listed_at)
+  files_in_turn(ranking_of(tree, order).ranks).map(file => tree.files[file].listed_at)
 }
 
 fn as_listed(start: Int, end: Int) -> List<Int> { List.filled_by(end - start, at => start + at) }

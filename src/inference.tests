@@ -1,6 +1,6 @@
 import ./orders
 import ./survey { Survey }
-import ./trees { Name, SmallPath, generated_tree, id_of, path_text, tree_of }
+import ./trees { Name, SmallPath, files_in_turn, generated_tree, id_of, path_text, tree_of }
 
 fn start(tree: Survey) -> Inference {
   Inference.new(orders.rank_known_orders(tree), tree.files.size)
@@ -66,9 +66,7 @@ test "a copy in a known order is never misreported, whichever folders are disks"
 
 fn check_copy(tree: Survey, truth: Ranking, is_sampled: [Bool; 8]) {
   var inference = start(tree)
-  for rank, open in List
-      .filled_by(tree.files.size, file => file)
-      .sorted_by(file => truth.ranks[file]) {
+  for rank, open in files_in_turn(truth.ranks) {
     if not is_sampled[rank % 8] { continue }
     inference.sight([open])
     expect inference.remaining.any(candidate => candidate.ranking.order == truth.order)

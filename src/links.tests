@@ -11,7 +11,7 @@ import ./rest
 import ./selection { Selection }
 import ./source
 import ./survey { LeftOut }
-import ./trees { path_text }
+import ./trees { files_in_turn, path_text, paths_in }
 
 with Fs, Disk, FileInfo, FileControl = FakeDisk.new()
 
@@ -146,9 +146,7 @@ test "a copy that follows links is never misreported, whatever its order" (
 
   var progress = Progress.new(tree), sighted = List<Int>()
   progress.observe(Sample {}, Clock.monotonic())
-  for rank, open in List
-      .filled_by(tree.files.size, file => file)
-      .sorted_by(file => truth.ranks[file]) {
+  for rank, open in files_in_turn(truth.ranks) {
     visit = visits.first_where(each => each.path == path_text(tree, open)) else continue
     if is_missed[rank % 8] { continue }
     progress.observe(sample_at(items, visit), Clock.monotonic())
@@ -184,8 +182,7 @@ test "a link is left out by its own path, and no file that a kept one leads to i
   kept = visits.filter(visit => not excluded.any(path => "{visit.path}/".starts_with("{path}/")))
   selection = Selection.new(excluded.map(path => "/{path}"), [])
   tree = source.survey_folder("/w/in", true, selection)
-  expect List.filled_by(tree.files.size, file => path_text(tree, file)).sorted()
-    == kept.map(visit => visit.path).sorted()
+  expect paths_in(tree) == kept.map(visit => visit.path).sorted()
 
   for visit in visits {
     sample = sample_at(items, visit)

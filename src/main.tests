@@ -5,7 +5,7 @@ import system
 import server/scenarios { CommandResult, main_host, run_command, start_command, wait, write_file }
 import ./fake_proc { open_in, set_age, start_process }
 import ./orders
-import ./trees { SmallPath, path_text }
+import ./trees { SmallPath, paths_in_turn, text_of }
 
 // Process 7 is running, and the source is /in.
 fn with_copy(scene: fn()) {
@@ -529,17 +529,13 @@ type Folders = List<SmallPath> where 1 <= it.size <= 6
 
 // Has a file in each folder, and one at the top.
 fn files_in(folders: [SmallPath]) -> List<Text> {
-  List.filled_by(folders.size, at => folders[at].map(name => name.text).join("/") + "/{at}") + ["z"]
+  List.filled_by(folders.size, at => text_of(folders[at]) + "/{at}") + ["z"]
 }
 
 // The files of /src, in one of the known orders.
 fn visits_in(order: u8) -> List<Text> {
   tree = source.survey_folder("/src")
-  ranks = orders.rank_known_orders(tree)[Int(order) % 25].ranks
-  List
-    .filled_by(ranks.size, file => file)
-    .sorted_by(file => ranks[file])
-    .map(file => path_text(tree, file))
+  paths_in_turn(tree, orders.rank_known_orders(tree)[Int(order) % 25])
 }
 
 fn times_listed(list: Str, path: Str) -> Int {

@@ -1,11 +1,10 @@
 import ./selection
-import ./trees { Name, SmallPath, generated_tree, path_text, tree_of }
+import ./trees {
+  Name, SmallPath, generated_tree, paths_in, paths_in_turn, ranking_of, text_of, tree_of,
+}
 
 fn visits(tree: Survey, order: Order) -> Text {
-  ranking =
-    rank_known_orders(tree).first_where(each => each.order == order) else panic("it's known")
-  files = List.filled_by(tree.files.size, file => file).sorted_by(file => ranking.ranks[file])
-  files.map(file => path_text(tree, file)).join(" ")
+  paths_in_turn(tree, ranking_of(tree, order)).join(" ")
 }
 
 fn depth_first(paths: Str, sorting: Sorting) -> Text {
@@ -104,7 +103,7 @@ test "every order visits each file once" (paths: List<SmallPath>) {
 
 test "the order by path is that of the sorted paths" (paths: List<SmallPath>) {
   tree = generated_tree(paths)
-  sorted = List.filled_by(tree.files.size, file => path_text(tree, file)).sorted().join(" ")
+  sorted = paths_in(tree).join(" ")
   expect visits(tree, Order { top: :path, sorting: :path, shape: :depth_first }) == sorted
 }
 
@@ -154,8 +153,7 @@ test "each of the 25 orders agrees with a plain model" (drawn: List<SmallPath>) 
   tree = generated_tree(paths)
   for order in known_orders() {
     sorted = paths.sorted_by(path => model_key(paths, path, order))
-    expect visits(tree, order)
-      == sorted.map(path => path.map(name => name.text).join("/")).join(" ")
+    expect visits(tree, order) == sorted.map(path => text_of(path)).join(" ")
   }
 }
 

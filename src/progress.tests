@@ -1,11 +1,11 @@
 // These tests play a whole copy, sampled as main does, on a disk where a megabyte costs 10 ms, and
 // a file 2 ms unless the test says otherwise.
-import ./orders
+import ./orders { Order }
 import ./pace { Span }
 import ./process { OpenFile, sample_interval }
 import ./storage { Identity }
 import ./survey { Contents, Entry, FileId }
-import ./trees { entry_of, id_of, tree_with_contents, tree_with_sizes }
+import ./trees { entry_of, files_in_turn, id_of, ranking_of, tree_with_contents, tree_with_sizes }
 
 fn cost_of(size: Int, per_file: Duration) -> Duration { per_file + size / 100 * 1us }
 
@@ -38,7 +38,7 @@ fn play(
   total = read_sizes.sum(size => cost_of(size, per_file).micros()) * 1us
   start = Clock.monotonic()
   var progress = Progress.new(tree), opened_at = 0s, at = attach_at
-  for file in List.filled_by(ranks.size, file => file).sorted_by(file => ranks[file]) {
+  for file in files_in_turn(ranks) {
     closed_at = opened_at + cost_of(read_sizes[file], per_file)
     while at < closed_at {
       offset = if shows_offsets { max((at - opened_at - per_file).micros(), 0) * 100 } else { 0 }
@@ -352,9 +352,8 @@ test "the range holds while cp goes into and out of a mounted disk" {
     for n in 0..50 { files.push(("{folder}/{n}", 10_000_000)) }
   }
 
-  by_inode = orders.rank_known_orders(tree_with_sizes(files))
-      .first_where(ranking => ranking.order.sorting == :inode)
-    else panic("it's known")
+  cp_order = Order { top: :inode, sorting: :inode, shape: :depth_first }
+  by_inode = ranking_of(tree_with_sizes(files), cp_order)
   attach_at = each(0s, 7s, 12s)
   play(tree_with_sizes(files, each("a", "b", "c", "d")), attach_at, true, (at, estimate, left) => {
     if at > attach_at {

@@ -1,4 +1,4 @@
-import ./trees { SmallPath, entry_of, id_of, tree_of }
+import ./trees { SmallPath, entry_of, id_of, text_of, tree_of }
 
 // Takes paths with spaces between them, and shows each NUL as a space.
 fn listed(paths: Str, passed: Str) -> Text {
@@ -63,7 +63,7 @@ fn expected_entries(paths: [Text], passed: [Text]) -> List<Text> {
 test "the list agrees with the paths, and covers just what isn't passed" (items: List<Item>) {
   var paths = List<Text>(), files = Map<Text, Status>()
   for number, item in items {
-    folder = item.path.map(name => name.text).join("/")
+    folder = text_of(item.path)
     match item.kind {
       // Half of the files lie beside the folder, so that they sort among folders, even at the top.
       :file(status) => files["{folder}{if number % 2 == 0 { "/" } else { "" }}{number}"] = status

@@ -2,14 +2,14 @@
 // model that goes by the paths alone.
 import system { FakeDisk }
 import ./inference { Status }
-import ./orders { Ranking }
+import ./orders
 import ./process { OpenFile, Sample }
 import ./progress { Progress }
 import ./rest
 import ./selection { Selection }
 import ./source
 import ./survey { Folder, LeftOut, Survey }
-import ./trees { Name, SmallPath, id_of, path_text }
+import ./trees { Name, SmallPath, id_of, path_text, paths_in, paths_in_turn, ranking_of, text_of }
 
 with Fs, Disk, FileInfo, FileControl = FakeDisk.new()
 
@@ -21,8 +21,6 @@ type Rules = List<Rule> where it.size <= 3
 type Choices = List<(u8, u8)> where it.size <= 3
 
 data World { files: List<List<Name>>, rules: List<Rule>, only: List<List<Name>> }
-
-fn text_of(path: [Name]) -> Text { path.map(name => name.text).join("/") }
 
 fn is_within(path: [Name], above: [Name]) -> Bool { path.first_items(above.size) == above }
 
@@ -91,26 +89,17 @@ test "the survey has just what's kept, and each branch counts what it lacks" (
   world = World(drawn, rules, choices)
   tree = world.survey()
   kept = world.files.filter(file => world.cut_of(file) is none).map(file => text_of(file))
-  expect List.filled_by(tree.files.size, file => path_text(tree, file)).sorted() == kept.sorted()
+  expect paths_in(tree) == kept.sorted()
   expect tree.total_bytes == kept.size
   world.check_branch(tree.top, "")
-}
-
-fn visits_of(tree: Survey, ranking: Ranking) -> List<Text> {
-  List
-    .filled_by(tree.files.size, file => file)
-    .sorted_by(file => ranking.ranks[file])
-    .map(file => path_text(tree, file))
 }
 
 // How the order goes through the part, worked out from how it goes through the whole source.
 fn World.visits(self, order: orders.Order) -> List<Text> {
   whole = source.survey_folder("/in")
-  ranking = orders.rank_known_orders(whole)
-      .first_where(each => each.order == orders.Order { ..order, takes_paths: false })
-    else panic("it's known")
+  ranking = ranking_of(whole, orders.Order { ..order, takes_paths: false })
   kept = @files.filter(file => @cut_of(file) is none)
-  visited = visits_of(whole, ranking)
+  visited = paths_in_turn(whole, ranking)
     .filter_map(path => copy kept.first_where(file => text_of(file) == path))
   in_turn = if order.takes_paths {
     @only.flat_map(path => visited.filter(file => is_within(file, path)))
@@ -134,7 +123,7 @@ test "a copy of a part is ranked as the whole is, and is never misreported" (
   expect rankings.size == if world.only.size >= 2 { 29 } else { 25 }
   truth = rankings[Int(order) % rankings.size]
   visits = world.visits(truth.order)
-  expect visits_of(tree, truth) == visits
+  expect paths_in_turn(tree, truth) == visits
 
   var progress = Progress.new(tree)
   progress.observe(Sample {}, Clock.monotonic())

@@ -1,4 +1,4 @@
-import ./trees { Name, SmallPath, generated_tree, tree_of }
+import ./trees { Name, SmallPath, files_in_turn, generated_tree, tree_of }
 
 // Semicolons part the samples, a@5 is the file a at offset 5, and A is that file found to be new.
 fn tracked(samples: Str) -> Tracker {
@@ -112,7 +112,7 @@ test "a copy in a known order is never misreported, whichever file is held open 
 
   // The copy goes by the listings, which are the same whether or not a disk is mounted.
   truth = orders.rank_known_orders(generated_tree(paths))[Int(order) % 25]
-  visits = List.filled_by(tree.files.size, file => file).sorted_by(file => truth.ranks[file])
+  visits = files_in_turn(truth.ranks)
   held = Int(held_choice) % tree.files.size
   var tracker = Tracker.new(tree), at = 0, found_open = List<FileId>(), farthest: FileId? = none
   for number, step in steps {

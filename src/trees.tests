@@ -1,4 +1,5 @@
-// Builds surveys for tests.
+// Builds surveys for tests, and reads them back as paths.
+import ./orders { Order, Ranking }
 import ./storage { Identity }
 import ./survey { Contents, Entry, FileId, Kind, Survey }
 
@@ -51,6 +52,24 @@ pub fn id_of(tree: Survey, path: Str) -> FileId {
 
 pub fn path_text(tree: Survey, file: FileId) -> Text { tree.path_of(file).utf8_lossy() }
 
+// The path of each file, sorted.
+pub fn paths_in(tree: Survey) -> List<Text> {
+  List.filled_by(tree.files.size, file => path_text(tree, file)).sorted()
+}
+
+pub fn ranking_of(tree: Survey, order: Order) -> Ranking {
+  orders.rank_known_orders(tree).first_where(each => each.order == order) else panic("it's known")
+}
+
+// The files, from the first that a copy with these ranks visits to the last.
+pub fn files_in_turn(ranks: [u32]) -> List<FileId> {
+  List.filled_by(ranks.size, file => FileId(file)).sorted_by(file => ranks[file])
+}
+
+pub fn paths_in_turn(tree: Survey, ranking: Ranking) -> List<Text> {
+  files_in_turn(ranking.ranks).map(file => path_text(tree, file))
+}
+
 // Few names, so that generated paths share folders. Each way of sorting puts them differently.
 pub table Name | text: Str {
   a            | "a"
@@ -61,7 +80,8 @@ pub table Name | text: Str {
 
 pub type SmallPath = List<Name> where 1 <= it.size <= 3
 
+pub fn text_of(path: [Name]) -> Text { path.map(name => name.text).join("/") }
+
 pub fn generated_tree(paths: [SmallPath], mounted: Name? = none) -> Survey {
-  text = paths.map(path => path.map(name => name.text).join("/")).join(" ")
-  tree_of(text, mounted?.text else "")
+  tree_of(paths.map(path => text_of(path)).join(" "), mounted?.text else "")
 }
