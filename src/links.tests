@@ -5,9 +5,9 @@ import io
 import system { FakeDisk }
 import ./inference { Status }
 import ./orders
-import ./process { OpenFile, Sample }
-import ./progress { Progress }
-import ./rest
+import ./process { Sample }
+import ./progress { Progress, sample_of }
+import ./rest { entries_covering }
 import ./selection { Selection }
 import ./source
 import ./survey { LeftOut }
@@ -127,7 +127,7 @@ test "the survey has each name that a copy through links comes to, at the size t
 fn sample_at(items: [Item], visit: Visit) -> Sample {
   path = path_of(items, visit.opens else return Sample {})
   below = path.strip_prefix("/w/in/") else return Sample {}
-  Sample { files: [OpenFile { path: copy below.bytes, offset: 0 }] }
+  sample_of(below)
 }
 
 test "a copy that follows links is never misreported, whatever its order" (
@@ -206,13 +206,12 @@ test "the list covers each link once unless links are followed, and no other pas
   make_world(items)
   tree = source.survey_folder("/w/in", follows_links)
   statuses = List.filled_by(tree.files.size, file => drawn_statuses[file % 8])
-  entries = rest.listing(tree, statuses).split(0).map(entry => entry.utf8_lossy())
+  list = rest.listing(tree, statuses).utf8_lossy()
   for file, status in statuses {
     path = path_text(tree, file)
     kind = file_details.metadata(system.any_path("/w/in/{path}"), follow: false)?.kind
     is_kept_link = not follows_links and kind == system.FileKind.link
-    covering =
-      entries.filter(entry => entry == path or (entry.ends_with("/") and path.starts_with(entry)))
+    covering = entries_covering(list, path)
     expect covering.size == Int(status != :passed or is_kept_link)
 
     // A passed link still keeps its folders from being entries.

@@ -5,6 +5,7 @@ import system
 import server/scenarios { CommandResult, main_host, run_command, start_command, wait, write_file }
 import ./fake_proc { open_in, set_age, start_process }
 import ./orders
+import ./rest { entries_covering }
 import ./trees { SmallPath, paths_in_turn, text_of }
 
 // Process 7 is running, and the source is /in.
@@ -538,11 +539,7 @@ fn visits_in(order: u8) -> List<Text> {
   paths_in_turn(tree, orders.rank_known_orders(tree)[Int(order) % 25])
 }
 
-fn times_listed(list: Str, path: Str) -> Int {
-  list.split(0)
-    .list()
-    .count(entry => entry == path or (entry.ends_with("/") and path.starts_with(entry)))
-}
+fn times_listed(list: Str, path: Str) -> Int { entries_covering(list, path).size }
 
 test "no file is passed too soon, whichever is replaced and whenever the copy comes to that" (
   folders: Folders,

@@ -19,7 +19,7 @@ fn pace_after(stretches: [Work], jitter: F64 = 0.0, seed: u64 = 0) -> Pace {
   pace
 }
 
-fn holds(span: Span, seconds: F64) -> Bool {
+pub fn holds(span: Span, seconds: F64) -> Bool {
   span.low <= seconds and seconds <= (span.high else F64.infinity())
 }
 

@@ -1,11 +1,15 @@
 // These tests play a whole copy, sampled as main does, on a disk where a megabyte costs 10 ms, and
 // a file 2 ms unless the test says otherwise.
 import ./orders { Order }
-import ./pace { Span }
+import ./pace { Span, holds }
 import ./process { OpenFile, sample_interval }
 import ./storage { Identity }
 import ./survey { Contents, Entry, FileId }
 import ./trees { entry_of, files_in_turn, id_of, ranking_of, tree_with_contents, tree_with_sizes }
+
+pub fn sample_of(path: [u8], offset: Int = 0) -> Sample {
+  Sample { files: [OpenFile { path, offset }] }
+}
 
 fn cost_of(size: Int, per_file: Duration) -> Duration { per_file + size / 100 * 1us }
 
@@ -22,8 +26,9 @@ fn mixed_tree(last: Str) -> Survey {
 }
 
 // Copies as `tar` does unless it has `other_ranks`, and is watched from `attach_at` on. Once a
-// second, `check` is given the time since the start, the estimate and the true seconds left.
-// `cut_short` has the files that it doesn't read to their ends, and how far it does read them.
+// second, any range has to hold the true time left, and `check` is given the time since the start,
+// the estimate and those true seconds. `cut_short` has the files that it doesn't read to their
+// ends, and how far it does read them.
 fn play(
   tree: Survey,
   attach_at: Duration,
@@ -42,12 +47,11 @@ fn play(
     closed_at = opened_at + cost_of(read_sizes[file], per_file)
     while at < closed_at {
       offset = if shows_offsets { max((at - opened_at - per_file).micros(), 0) * 100 } else { 0 }
-      progress.observe(
-        Sample { files: [OpenFile { path: tree.path_of(file), offset }] },
-        start + at,
-      )
+      progress.observe(sample_of(tree.path_of(file), offset), start + at)
       if at.ms() % 1000 == 0 {
-        check(at, progress.estimate(start + at), (total - at).float_seconds())
+        (estimate, left) = (progress.estimate(start + at), (total - at).float_seconds())
+        if estimate is some(known) { expect holds(known.time_left, left) }
+        check(at, estimate, left)
       }
 
       at += sample_interval
@@ -57,6 +61,11 @@ fn play(
   }
 }
 
+// Checks only that each range holds the true time left.
+fn check_range_in(tree: Survey, attach_at: Duration = 0s, cut_short: Map<FileId, Int> = Map()) {
+  play(tree, attach_at, true, (_, _, _) => {}, cut_short: cut_short)
+}
+
 test "the range holds the true time left all through a copy" {
   attach_at = each(0s, 7s, 25s)
   var checks = 0
@@ -64,7 +73,6 @@ test "the range holds the true time left all through a copy" {
     checks += 1
     if at == attach_at { return }
     range = (estimate else panic("a second is enough for an estimate")).time_left
-    expect range.low <= left and left <= (range.high else F64.infinity())
 
     // By now a file has been finished, so both costs have been paid.
     if at >= attach_at + 2s {
@@ -103,15 +111,10 @@ fn check_range(batches: [Batch], cost: FileCost, attach_at: Duration, shows_offs
     for n in 0..batch.count { files.push(("{number}/{n}", batch.size)) }
   }
 
-  play(tree_with_sizes(files), attach_at, shows_offsets, (at, estimate, left) => {
+  play(tree_with_sizes(files), attach_at, shows_offsets, (at, estimate, _) => {
     // Only a file whose offset stands still can keep the tool waiting, and none takes over 3.1 s.
     if estimate is none {
       expect at - attach_at < if shows_offsets { 1s } else { 4s }
-    }
-
-    if estimate is some(known) {
-      expect known.time_left.low <= left
-      expect left <= (known.time_left.high else F64.infinity())
     }
   }, per_file: cost.time)
 }
@@ -157,11 +160,7 @@ test "the range holds the true time left, whichever holes and links the copy ski
 
   tree = tree_with_contents(files)
   cut_short = Map.of(read_sizes, ((path, size)) => (id_of(tree, path), size))
-  play(tree, Int(attach_second) % 4 * 1s, true, (_, estimate, left) => {
-    if estimate?.time_left is some(range) {
-      expect range.low <= left and left <= (range.high else F64.infinity())
-    }
-  }, cut_short: cut_short)
+  check_range_in(tree, Int(attach_second) % 4 * 1s, cut_short)
 }
 
 // Which files of a batch are new, and the batch that the copy really takes them with.
@@ -191,9 +190,8 @@ fn check_range_with_new_files(batches: [(Batch, Renewal)], shows_offsets: Bool) 
     ranks[id_of(tree, path)] = u32(rank)
   }
 
-  play(tree, 0s, shows_offsets, (_, estimate, left) => {
+  play(tree, 0s, shows_offsets, (_, estimate, _) => {
     if estimate?.time_left is some(range) {
-      expect range.low <= left and left <= (range.high else F64.infinity())
       if range.low > 0.0 and range.high is not none { limited += 1 }
     }
   }, other_ranks: ranks)
@@ -242,18 +240,10 @@ fn tree_with_links(batches: [(Batch, Bool)]) -> Survey {
   })
 }
 
-fn check_range_through_links(batches: [(Batch, Bool)]) {
-  play(tree_with_links(batches), 0s, true, (_, estimate, left) => {
-    if estimate?.time_left is some(range) {
-      expect range.low <= left and left <= (range.high else F64.infinity())
-    }
-  })
-}
-
 test "the range holds the true time left, whichever files can't be sighted" (
   batches: LinkedBatches,
 ) {
-  check_range_through_links(batches)
+  check_range_in(tree_with_links(batches))
 }
 
 // Each folder holds the files of one of the batches. It's a link if an earlier one holds them too.
@@ -283,11 +273,7 @@ test "the range holds the true time left, whichever folders are reached twice" (
     }
   }
 
-  play(tree, 0s, true, (_, estimate, left) => {
-    if estimate?.time_left is some(range) {
-      expect range.low <= left and left <= (range.high else F64.infinity())
-    }
-  }, cut_short: unread)
+  check_range_in(tree, cut_short: unread)
 }
 
 // a/ has 40 files of 10 MB, which take 4 s. v/ has one file of 50 MB, and 40 links to it.
@@ -314,10 +300,9 @@ test "the range covers a copy that reads a twice-reached file once, and one that
     tree,
     0s,
     true,
-    (at, estimate, left) => {
+    (at, estimate, _) => {
       if at == 0s { return }
       range = (estimate else panic("the copy has been sighted")).time_left
-      expect range.low <= left and left <= (range.high else F64.infinity())
       if at == 4s {
         expect range.low <= 1.0 and range.high is some(high) and high >= 20.5
       }
@@ -327,7 +312,7 @@ test "the range covers a copy that reads a twice-reached file once, and one that
 }
 
 test "the time among files that can't be sighted isn't taken for a slower copy" {
-  check_range_through_links([(:tiny, false), (:tiny, true), (:tiny, true), (:tiny, true)])
+  check_range_in(tree_with_links([(:tiny, false), (:tiny, true), (:tiny, true), (:tiny, true)]))
 }
 
 test "files that can't be sighted count in the time while they're ahead" {
@@ -355,10 +340,10 @@ test "the range holds while cp goes into and out of a mounted disk" {
   cp_order = Order { top: :inode, sorting: :inode, shape: :depth_first }
   by_inode = ranking_of(tree_with_sizes(files), cp_order)
   attach_at = each(0s, 7s, 12s)
-  play(tree_with_sizes(files, each("a", "b", "c", "d")), attach_at, true, (at, estimate, left) => {
+  play(tree_with_sizes(files, each("a", "b", "c", "d")), attach_at, true, (at, estimate, _) => {
     if at > attach_at {
       range = (estimate else panic("the copy's order remains")).time_left
-      expect range.low <= left and range.high is some(high) and left <= high < 90.0
+      expect range.high is some(high) and high < 90.0
     }
   }, other_ranks: by_inode.ranks)
 }
@@ -408,10 +393,7 @@ test "there's no estimate before a sighting, or once no order remains" {
   var progress = Progress.new(trees.tree_of("a b c d e"))
   var has_estimate = List<Bool>()
   for second, path in ["b", "a", "e", "c"] {
-    progress.observe(
-      Sample { files: [OpenFile { path: copy path.bytes, offset: 0 }] },
-      start + second * 1s,
-    )
+    progress.observe(sample_of(path), start + second * 1s)
     has_estimate.push(progress.estimate(start + second * 1s) is not none)
   }
 
@@ -433,10 +415,6 @@ test "the time before the first sample isn't a stall" {
   expect progress.time_still(start + 63s) == 3s
 }
 
-fn sample_of(path: Str, offset: Int) -> Sample {
-  Sample { files: [OpenFile { path: copy path.bytes, offset }] }
-}
-
 test "a file that was already open is timed, until a sighting shows where the copy is" {
   start = Clock.monotonic()
   var progress = Progress.new(tree_with_sizes([("a", 1000), ("b", 0), ("c", 0)]))
@@ -447,6 +425,6 @@ test "a file that was already open is timed, until a sighting shows where the co
   known = progress.estimate(start + 10s) else panic("the file has been read further")
   expect 45.0 < known.time_left.low <= 90.0 and progress.census().1.passed == 0
 
-  progress.observe(sample_of("b", 0), start + 11s)
+  progress.observe(sample_of("b"), start + 11s)
   expect progress.estimate(start + 11s)?.time_left == Span { low: 0.0, high: none }
 }

@@ -1,4 +1,5 @@
-import ./process { OpenFile, Sample }
+import ./process { Sample }
+import ./progress { sample_of }
 import ./trees { tree_of }
 
 // Sees nothing open at first, then one of the paths each second, and reports `pause` after the
@@ -8,7 +9,7 @@ fn reported(paths: Str, seen: Str, phase: Phase = :running, pause: Duration = 0s
   progress.observe(Sample {}, now)
   for path in seen.split(' ') {
     now += 1s
-    progress.observe(Sample { files: [OpenFile { path: copy path.bytes, offset: 40 }] }, now)
+    progress.observe(sample_of(path, 40), now)
   }
 
   report_lines("cp", progress, phase, now + pause, Page { columns: 80, rows: 24 }).join("\n")

@@ -1,5 +1,14 @@
 import ./trees { SmallPath, entry_of, id_of, text_of, tree_of }
 
+// How tar reads an entry. It goes by the paths alone, as the plain models of the list do.
+fn stands_for(entry: Str, path: Str) -> Bool {
+  entry == path or (entry.ends_with("/") and path.starts_with(entry))
+}
+
+pub fn entries_covering(list: Str, path: Str) -> List<Str> {
+  list.split(0).filter(entry => stands_for(entry, path))
+}
+
 // Takes paths with spaces between them, and shows each NUL as a space.
 fn listed(paths: Str, passed: Str) -> Text {
   tree = tree_of(paths)
@@ -43,10 +52,6 @@ test "names keep their bytes, and are sorted with a folder's slash" {
 data Item { path: SmallPath, kind: ItemKind }
 type ItemKind = file(Status) | nothing | locked_folder
 
-fn stands_for(entry: Str, path: Str) -> Bool {
-  entry == path or (entry.ends_with("/") and path.starts_with(entry))
-}
-
 // Goes by the paths alone, and knows nothing of the survey's ids.
 fn expected_entries(paths: [Text], passed: [Text]) -> List<Text> {
   var names = Set.of(paths)
@@ -81,7 +86,6 @@ test "the list agrees with the paths, and covers just what isn't passed" (items:
   passed = files.filter((_, status) => status == :passed).keys()
   expect list == expected_entries(paths, passed).map(entry => "{entry}\u{0}").join("")
   for path, status in files {
-    expect list.split(0).list().count(entry => stands_for(entry, path))
-      == if status == :passed { 0 } else { 1 }
+    expect entries_covering(list, path).size == if status == :passed { 0 } else { 1 }
   }
 }

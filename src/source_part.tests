@@ -3,8 +3,8 @@
 import system { FakeDisk }
 import ./inference { Status }
 import ./orders
-import ./process { OpenFile, Sample }
-import ./progress { Progress }
+import ./process { Sample }
+import ./progress { Progress, sample_of }
 import ./rest
 import ./selection { Selection }
 import ./source
@@ -129,10 +129,7 @@ test "a copy of a part is ranked as the whole is, and is never misreported" (
   progress.observe(Sample {}, Clock.monotonic())
   for turn, path in visits {
     if is_missed[turn % 8] { continue }
-    progress.observe(
-      Sample { files: [OpenFile { path: copy path.bytes, offset: 0 }] },
-      Clock.monotonic(),
-    )
+    progress.observe(sample_of(path), Clock.monotonic())
     (statuses, counts) = progress.census()
     expect counts.total() == visits.size and counts.current == 1
     expect progress.tracker.inference.remaining.any(each => each.ranking.order == truth.order)
@@ -153,7 +150,7 @@ test "opening a left-out file changes no count, and just such a file is warned o
     path = text_of(file).into_bytes()
     var progress = Progress.new(tree)
     progress.observe(Sample {}, Clock.monotonic())
-    progress.observe(Sample { files: [OpenFile { path, offset: 0 }] }, Clock.monotonic())
+    progress.observe(sample_of(path), Clock.monotonic())
     if world.cut_of(file) is none {
       expect progress.stray is none and progress.tracker.sightings == 1
     } else {
