@@ -22,7 +22,7 @@
 12. With `--rest`, standard output has the list and nothing else.
 13. A new file is never a sighting, and never passed. So replacing one file never gets another passed
     before the copy has reached it, but for two [limits in README.md](README.md#sources-that-change): a
-    followed link that's replaced, and a change that shifts `find`'s batches.
+    followed link that's replaced or made to lead elsewhere, and a change that shifts `find`'s batches.
 
 ## Other rules
 
